@@ -1,0 +1,27 @@
+// What a player may type.
+import ./state { RoomNumber }
+
+pub const max_line_size = 1_024
+
+pub type Command = rooms(from: RoomNumber) | help | quit
+
+pub const help = """
+  rooms [N]     list the paved rooms, from room N on
+  help          show this again
+  quit          leave
+  """
+
+pub fn parse(line: Str) -> Command? {
+  match line.words().list() {
+    ["rooms"] => :rooms(1)
+    ["rooms", from] => :rooms(try parse_room(from))
+    ["help"] => :help
+    ["quit"] => :quit
+    else => none
+  }
+}
+
+fn parse_room(word: Str) -> RoomNumber? { RoomNumber.of(try word.parse_digits(10)) }
+
+expect parse("  rooms   21 ") == :rooms(21)
+expect parse(each("rooms 0", "rooms -1", "rooms 100001", "rooms 99999999999999999999")) is none

@@ -1,0 +1,31 @@
+// The saved rooms, and the rules that every change to them has to follow.
+import server/saved_state
+import server/store
+import ./pattern { Pattern }
+
+pub const max_rooms = 100_000
+
+pub type RoomNumber = Int where 1 <= it <= max_rooms
+pub data Room { pattern: Pattern }
+
+// Rooms are paved in the order of their numbers. An empty room has no row.
+pub type State {
+  pub readonly rooms: store.Table<RoomNumber, Room> = store.Table(max_rows: max_rooms),
+}
+
+pub State is store.Tables
+
+pub const database = saved_state.Database<State>.new()
+
+pub State is saved_state.Stored {
+  fn rules(before: State, after: State, edit tx: saved_state.Tx) {
+    is_kept = after.rooms.all_changes(before.rooms, (_, _, room) => room is not none)
+    tx.guard_rule("a floor is never lost", is_kept)
+  }
+}
+
+// Paves a founding hall for each pattern, unless that was done on an earlier run.
+pub fn State.pave_halls(edit self) {
+  if @rooms.size() > 0 { return }
+  for index, pattern in Pattern.all { @rooms.insert(index + 1, Room { pattern }) }
+}
