@@ -1,7 +1,112 @@
 // The ways in which a tile repeats across a floor.
+//
+// The floor is divided into square blocks, and there's one copy of the tile for each block. That
+// copy is the tile moved as the home block would have to move to land on it: turned as the pattern
+// says, and then slid. Squares that those moves take to each other *match*, and share a `Slot`.
+import ./grid { Square }
+
+pub const side = 6
+pub const area = side * side
 
 pub table Pattern | title: Str {
   slide           | "sliding"
   half_turn       | "half turns"
   quarter_turn    | "quarter turns"
+}
+
+pub data Block { column: Int, row: Int }
+
+pub const home: Block = Block { column: 0, row: 0 }
+
+// Numbers the squares of the home block, in reading order.
+pub type Slot = Int where 0 <= it < area
+
+// A number of quarter turns, clockwise.
+pub type Turns = Int where 0 <= it < 4
+
+pub fn home_square(slot: Slot) -> Square { Square { x: slot % side, y: slot / side } }
+
+// Turns a square about the middle of the home block.
+pub fn turned(square: Square, turns: Turns) -> Square {
+  Square { x, y } = square
+  match turns {
+    0 => square
+    1 => Square { x: side - 1 - y, y: x }
+    2 => Square { x: side - 1 - x, y: side - 1 - y }
+    3 => Square { x: y, y: side - 1 - x }
+  }
+}
+
+fn block_of(square: Square) -> Block {
+  Block { column: square.x.floor_div(side), row: square.y.floor_div(side) }
+}
+
+fn in_block(square: Square) -> Square {
+  Square { x: square.x.floor_mod(side), y: square.y.floor_mod(side) }
+}
+
+// How far the copy for a block is turned. Half turns alternate like a chessboard, and quarter turns
+// make pinwheels of four.
+fn Pattern.turns(self, block: Block) -> Turns {
+  match (self, block.column.floor_mod(2), block.row.floor_mod(2)) {
+    (:half_turn, 1, 0) | (:half_turn, 0, 1) => 2
+    (:quarter_turn, 1, 0) => 1
+    (:quarter_turn, 1, 1) => 2
+    (:quarter_turn, 0, 1) => 3
+    else => 0
+  }
+}
+
+// Whether the copy for `block` puts the tile's square `from` on the floor's square `to`.
+pub spec fn Pattern.carries(self, block: Block, from: Square, to: Square) -> Bool {
+  x = to.x - side * block.column
+  y = to.y - side * block.row
+  match @turns(block) {
+    0 => x == from.x and y == from.y
+    1 => x == side - 1 - from.y and y == from.x
+    2 => x == side - 1 - from.x and y == side - 1 - from.y
+    3 => x == from.y and y == side - 1 - from.x
+  }
+}
+
+pub fn Pattern.slot_of(self, square: Square) -> Slot {
+  claim @carries(block_of(square), home_square(result), square)
+
+  at_home = turned(in_block(square), (-@turns(block_of(square))).floor_mod(4))
+  at_home.y * side + at_home.x
+}
+
+// Returns the block whose copy takes one square to another that matches it.
+pub fn Pattern.block_carrying(self, from: Square, to: Square) -> Block {
+  proved require @slot_of(from) == @slot_of(to)
+
+  claim @carries(result, from, to)
+
+  turns = (@turns(block_of(to)) - @turns(block_of(from))).floor_mod(4)
+  (start, end) = (block_of(turned(from, turns)), block_of(to))
+  Block { column: end.column - start.column, row: end.row - start.row }
+}
+
+pub proof fn carrying_keeps_slot(pattern: Pattern, block: Block, from: Square, to: Square) {
+  claim if pattern.carries(block, from, to) { pattern.slot_of(from) == pattern.slot_of(to) }
+
+  if pattern.carries(block, from, to) {
+    turns = pattern.turns(block)
+    prove in_block(to) == turned(in_block(from), turns) by { cases turns }
+    prove pattern.turns(block_of(to)) == (pattern.turns(block_of(from)) + turns) % 4 by {
+      cases pattern
+      cases turns
+    }
+  }
+}
+
+pub proof fn one_block_carries(pattern: Pattern, a: Block, b: Block, from: Square, to: Square) {
+  claim if pattern.carries(a, from, to) and pattern.carries(b, from, to) { a == b }
+}
+
+test "the square just right of the home block's top row matches one of its corners" {
+  outside = Square { x: 6, y: 0 }
+  expect home_square(Pattern.slide.slot_of(outside)) == Square { x: 0, y: 0 }
+  expect home_square(Pattern.half_turn.slot_of(outside)) == Square { x: 5, y: 5 }
+  expect home_square(Pattern.quarter_turn.slot_of(outside)) == Square { x: 0, y: 5 }
 }
