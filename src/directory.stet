@@ -6,7 +6,7 @@ const page_size = 20
 pub fn list_rooms(state: State, from: RoomNumber) -> Text {
   var lines = List<Text>()
   for row in state.rooms.all().from(from).limit(page_size) {
-    lines.push("{row.key()} {row.value().pattern.title}")
+    lines.push("{row.key()} {row.value().tile.pattern.title}")
   }
 
   paved = state.rooms.size()

@@ -2,3 +2,38 @@
 
 // x grows to the right, and y grows downward.
 pub data Square { x: Int, y: Int }
+
+// The squares that share a side with this one. Touching at a corner doesn't count.
+pub fn Square.neighbors(self) -> [Square; 4] {
+  Square { x, y } = self
+  [Square { x, y: y - 1 }, Square { x: x - 1, y }, Square { x: x + 1, y }, Square { x, y: y + 1 }]
+}
+
+// All four edges are included.
+pub data Rectangle { left: Int, top: Int, right: Int, bottom: Int }
+
+// The smallest rectangle that holds the squares, with `margin` more on each side.
+pub fn Rectangle.around(squares: [Square], margin: Size) -> Rectangle {
+  require not squares.is_empty()
+
+  Square { x, y } = squares[0]
+  var left = x, top = y, right = x, bottom = y
+  for square in squares {
+    left = min(left, square.x - margin)
+    top = min(top, square.y - margin)
+    right = max(right, square.x + margin)
+    bottom = max(bottom, square.y + margin)
+  }
+
+  Rectangle { left, top, right, bottom }
+}
+
+// In reading order.
+pub fn Rectangle.squares(self) -> List<Square> {
+  var squares = List<Square>()
+  for y in @top..=@bottom {
+    for x in @left..=@right { squares.push(Square { x, y }) }
+  }
+
+  squares
+}

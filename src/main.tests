@@ -24,6 +24,15 @@ test "the three halls are paved once, however often the server starts" {
   })
 }
 
+test "a player walks to a paved room, but not to an empty one" {
+  with_server(() => {
+    expect send("ann", "look").starts_with("Room 1, repeated by sliding.")
+    expect send("ann", "go 3").starts_with("Room 3, repeated by quarter turns.")
+    expect send("ann", "go 4") == "Room 4 is still empty. Try: rooms\n"
+    expect send("ann", "look").starts_with("Room 3")
+  })
+}
+
 test "a typo keeps the connection open, and quit closes it" {
   with_server(() => {
     expect send("ann", "roms") == "I didn't follow that. Try: help\n"

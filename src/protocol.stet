@@ -3,9 +3,11 @@ import ./state { RoomNumber }
 
 pub const max_line_size = 1_024
 
-pub type Command = rooms(from: RoomNumber) | help | quit
+pub type Command = look | go(RoomNumber) | rooms(from: RoomNumber) | help | quit
 
 pub const help = """
+  look          show the floor
+  go N          walk to room N
   rooms [N]     list the paved rooms, from room N on
   help          show this again
   quit          leave
@@ -13,6 +15,8 @@ pub const help = """
 
 pub fn parse(line: Str) -> Command? {
   match line.words().list() {
+    ["look"] => :look
+    ["go", room] => :go(try parse_room(room))
     ["rooms"] => :rooms(1)
     ["rooms", from] => :rooms(try parse_room(from))
     ["help"] => :help

@@ -2,11 +2,12 @@
 import server/saved_state
 import server/store
 import ./pattern { Pattern }
+import ./tile { Tile }
 
 pub const max_rooms = 100_000
 
 pub type RoomNumber = Int where 1 <= it <= max_rooms
-pub data Room { pattern: Pattern }
+pub data Room { tile: Tile }
 
 // Rooms are paved in the order of their numbers. An empty room has no row.
 pub type State {
@@ -24,8 +25,13 @@ pub State is saved_state.Stored {
   }
 }
 
+// For a room that's known to be paved.
+pub fn State.room(self, number: RoomNumber) -> Room {
+  @rooms.get(number) else panic("a floor is never lost")
+}
+
 // Paves a founding hall for each pattern, unless that was done on an earlier run.
 pub fn State.pave_halls(edit self) {
   if @rooms.size() > 0 { return }
-  for index, pattern in Pattern.all { @rooms.insert(index + 1, Room { pattern }) }
+  for index, pattern in Pattern.all { @rooms.insert(index + 1, Room { tile: Tile(pattern) }) }
 }

@@ -1,9 +1,8 @@
 // Handles one connection: it reads each line, carries it out and sends the reply.
 import net
 import server/listener
-import ./directory
-import ./protocol { Command }
-import ./state { database }
+import ./player { Player }
+import ./protocol
 
 pub const options: listener.Options = listener.Options {
   files_per_connection: 0,
@@ -11,6 +10,7 @@ pub const options: listener.Options = listener.Options {
 }
 
 pub fn handle_connection(edit connection: listener.Connection) {
+  var player = Player()
   loop {
     connection.mark_idle()  // A shutdown doesn't wait for a connection that is between requests.
     line = connection.read_line(protocol.max_line_size).utf8_lossy()
@@ -20,16 +20,8 @@ pub fn handle_connection(edit connection: listener.Connection) {
       continue
     }
 
-    connection.send("{run(command)}\n")
+    connection.send("{player.run(command)}\n")
     if command is :quit { return }
-  }
-}
-
-fn run(command: Command) -> Text {
-  match command {
-    :rooms(from) => directory.list_rooms(database.state(), from)
-    :help => protocol.help
-    :quit => "Goodbye."
   }
 }
 
