@@ -9,16 +9,33 @@ pub fn Square.neighbors(self) -> [Square; 4] {
   [Square { x, y: y - 1 }, Square { x: x - 1, y }, Square { x: x + 1, y }, Square { x, y: y + 1 }]
 }
 
+pub fn Square.touches(self, other: Square) -> Bool {
+  (i128(@x) - other.x).abs() + (i128(@y) - other.y).abs() == 1
+}
+
 // All four edges are included.
 pub data Rectangle { left: Int, top: Int, right: Int, bottom: Int }
+
+pub fn Rectangle.has(self, square: Square) -> Bool {
+  @left <= square.x <= @right and @top <= square.y <= @bottom
+}
+
+// Whether the square is inside, and not on an edge.
+pub fn Rectangle.surrounds(self, square: Square) -> Bool {
+  @left < square.x < @right and @top < square.y < @bottom
+}
 
 // The smallest rectangle that holds the squares, with `margin` more on each side.
 pub fn Rectangle.around(squares: [Square], margin: Size) -> Rectangle {
   require not squares.is_empty()
 
+  claim every square in squares { result.has(square) }
+
   Square { x, y } = squares[0]
   var left = x, top = y, right = x, bottom = y
-  for square in squares {
+  for at, square in squares {
+    invariant every done in squares[..at] { left <= done.x <= right and top <= done.y <= bottom }
+
     left = min(left, square.x - margin)
     top = min(top, square.y - margin)
     right = max(right, square.x + margin)
@@ -30,9 +47,19 @@ pub fn Rectangle.around(squares: [Square], margin: Size) -> Rectangle {
 
 // In reading order.
 pub fn Rectangle.squares(self) -> List<Square> {
+  claim every square: Square { result.has(square) == @has(square) }
+
   var squares = List<Square>()
-  for y in @top..=@bottom {
-    for x in @left..=@right { squares.push(Square { x, y }) }
+  for y in @top..@bottom + 1 {
+    invariant every at: Square { squares.has(at) == (@has(at) and at.y < y) }
+
+    for x in @left..@right + 1 {
+      invariant every at: Square {
+        squares.has(at) == (@has(at) and (at.y < y or (at.y == y and at.x < x)))
+      }
+
+      squares.push(Square { x, y })
+    }
   }
 
   squares

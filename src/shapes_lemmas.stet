@@ -1,0 +1,68 @@
+// The lemmas that show that `enclosed` finds just the holes.
+part of shapes
+
+proof fn unreached_gaps_are_walled_in(
+  shape: [Square],
+  frame: Rectangle,
+  gaps: [Square],
+  open: [Square],
+  holes: [Square],
+) {
+  require every at: Square { gaps.has(at) == (frame.has(at) and not shape.has(at)) }
+  require every at in gaps { frame.surrounds(at) or open.has(at) }
+  require is_isolated(open, gaps), holes == gaps.filter(square => not open.has(square))
+
+  claim is_walled_in(holes, shape)
+
+  prove every at in holes { is_hemmed_in(at, holes, shape) } by {
+    prove gaps.has(at) and not open.has(at) and frame.surrounds(at)
+    prove every next: Square {
+      if at.touches(next) { holes.has(next) or shape.has(next) }
+    } by {
+      prove frame.has(next) and next.touches(at)
+      prove not open.has(next)
+      prove gaps.has(next) or shape.has(next)
+    }
+
+    hemmed_in_by_neighbors(at, holes, shape, frame)
+  }
+}
+
+proof fn hemmed_in_by_neighbors(at: Square, pocket: [Square], shape: [Square], frame: Rectangle) {
+  require frame.surrounds(at)
+  require every next: Square {
+    if at.touches(next) { pocket.has(next) or shape.has(next) }
+  }
+
+  claim is_hemmed_in(at, pocket, shape)
+
+  [up, left, right, down] = at.neighbors()
+  prove pocket.has(up) or shape.has(up)
+  prove pocket.has(left) or shape.has(left)
+  prove pocket.has(right) or shape.has(right)
+  prove pocket.has(down) or shape.has(down)
+}
+
+proof fn rest_is_isolated(pocket: [Square], shape: [Square], gaps: [Square]) {
+  require is_walled_in(pocket, shape), every gap in gaps { not shape.has(gap) }
+
+  claim is_isolated(gaps.filter(square => not pocket.has(square)), gaps)
+
+  prove every at in pocket {
+    every gap in gaps {
+      if gap.touches(at) { pocket.has(gap) }
+    }
+  }
+}
+
+// In each direction, the shape goes on past the pocket's furthest square.
+proof fn pocket_is_surrounded(pocket: [Square], shape: [Square], frame: Rectangle) {
+  require is_walled_in(pocket, shape), every square in shape { frame.has(square) }
+
+  claim every at in pocket { frame.surrounds(at) }
+
+  if pocket.min_by(at => at.x) is some(furthest) { prove frame.left < furthest.x }
+  if pocket.max_by(at => at.x) is some(furthest) { prove furthest.x < frame.right }
+  if pocket.min_by(at => at.y) is some(furthest) { prove frame.top < furthest.y }
+  if pocket.max_by(at => at.y) is some(furthest) { prove furthest.y < frame.bottom }
+}
