@@ -1,4 +1,5 @@
 import ./pattern { Pattern }
+import ./sketch { wandered }
 
 test "a plain floor is a grid of squares, with the tile in the middle" {
   lines = floor(Tile(each(Pattern.all))).lines().map(line => copy line)
@@ -7,4 +8,24 @@ test "a plain floor is a grid of squares, with the tile in the middle" {
   expect lines[6] == " 6 --------::::::::::::------------::::::::::::-------- 6"
   expect lines[7] == " 7 . . . . ////////////############////////////. . . .  7"
   expect lines[19] == lines[0]
+}
+
+test "squares side by side look alike only if they're in the same copy" (
+  pattern: Pattern,
+  seed: u16,
+  pushes: u8,
+) {
+  tile = wandered(pattern, seed, pushes)
+  (shown, drawn) = (view.around(tile.squares), floor(tile))
+  lines = drawn.lines()
+  looks = Map.of(shown.squares(), square => {
+    column = 3 + 2 * (square.x - shown.left)
+    (square, copy lines[1 + square.y - shown.top][column..column + 2])
+  })
+
+  for square, look in looks {
+    for next in square.neighbors().filter(at => shown.has(at)) {
+      expect (looks.get(next) == look) == (tile.copy_at(next) == tile.copy_at(square))
+    }
+  }
 }

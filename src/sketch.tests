@@ -1,5 +1,9 @@
-// Lets tests draw the shapes that they use.
+// Lets tests make the shapes that they use.
+import random
 import ./grid { Square }
+import ./pattern { Pattern }
+import ./tile { Tile }
+import ./view
 
 // The squares that have one of these marks, in reading order. A slash ends each row.
 pub fn marked(sketch: Str, marks: Str) -> List<Square> {
@@ -11,4 +15,25 @@ pub fn marked(sketch: Str, marks: Str) -> List<Square> {
   }
 
   squares
+}
+
+pub fn named(tile: Tile, label: Str) -> Square {
+  view.find(tile.squares, label) else panic("the label isn't in view")
+}
+
+pub fn after_pushes(pattern: Pattern, labels: Str) -> Tile {
+  var tile = Tile(pattern)
+  for label in labels.words() { tile = tile.pushed(named(tile, label)) }
+  tile
+}
+
+// A tile after some random pushes, of which any may have been refused.
+pub fn wandered(pattern: Pattern, seed: u16, pushes: Int) -> Tile {
+  var tile = Tile(pattern), rng = random.new(seed)
+  for _ in 0..pushes {
+    square = rng.choice(tile.border()) else panic("a tile has a border")
+    tile = tile.pushed(square) catch _ { continue }
+  }
+
+  tile
 }

@@ -2,6 +2,7 @@
 import server/store
 import ./grid { Square }
 import ./pattern { area, Block, carrying_keeps_slot, home_square, one_block_carries, Pattern }
+import ./shapes { has_no_holes, is_isolated, is_one_piece, is_walled_in }
 
 // A tile has one square for each slot, which is why its copies always fit together.
 pub type Tile { pub readonly pattern: Pattern, pub readonly squares: List<Square> }
@@ -30,7 +31,7 @@ pub fn Tile.copy_at(self, square: Square) -> Block {
     if @covers(other, square) { other == result }
   }
 
-  matching = @squares[@pattern.slot_of(square)]
+  matching = @matching(square)
   block = @pattern.block_carrying(matching, square)
   prove every other: Block {
     if @covers(other, square) { other == block }
@@ -45,6 +46,65 @@ pub fn Tile.copy_at(self, square: Square) -> Block {
   }
 
   block
+}
+
+// The shape that a push would have left, and the squares that are wrong with it.
+pub data Damage { shape: List<Square>, cut_off: List<Square>, enclosed: List<Square> }
+
+pub type Refusal = already_in_tile | would_break(Damage)
+
+// Returns the tile's own square that matches one on the floor.
+pub fn Tile.matching(self, square: Square) -> Square {
+  claim @squares.has(result) and @pattern.slot_of(result) == @pattern.slot_of(square)
+
+  @squares[@pattern.slot_of(square)]
+}
+
+// Returns the tile with a square pushed out. A neighboring copy gives up that square, and so every
+// copy gives up the matching one.
+pub fn Tile.pushed(self, square: Square) -> Tile fails Refusal {
+  spec swapped = @squares.with_item_at(@pattern.slot_of(square), square)
+
+  // **Refusals.** A new square is refused exactly when it would split the tile or enclose a hole.
+  claim succeeds == (not @squares.has(square) and is_one_piece(swapped) and has_no_holes(swapped))
+  claim if succeeds { result.squares == swapped and result.pattern == @pattern }
+  claim if fails Refusal.would_break(damage) {
+    damage.shape == swapped
+      and damage.cut_off.is_empty() == is_one_piece(swapped)
+      and damage.enclosed.is_empty() == has_no_holes(swapped)
+      and is_isolated(damage.cut_off, swapped)
+      and is_walled_in(damage.enclosed, swapped)
+  }
+
+  // **One for one.** The tile gains that square, and loses only the matching one.
+  claim if succeeds {
+    every at: Square {
+      result.squares.has(at) == (at == square or (@squares.has(at) and at != @matching(square)))
+    }
+  }
+
+  if @squares.has(square) { fail Refusal.already_in_tile }
+
+  var squares = copy @squares
+  squares[@pattern.slot_of(square)] = square
+  (cut_off, enclosed) = (shapes.cut_off(squares), shapes.enclosed(squares))
+  if not cut_off.is_empty() or not enclosed.is_empty() {
+    fail Refusal.would_break(Damage { shape: squares, cut_off, enclosed })
+  }
+
+  Tile { pattern: @pattern, squares }
+}
+
+// The squares beside the tile, which are the only ones worth pushing.
+pub fn Tile.border(self) -> List<Square> {
+  var beside = Set<Square>()
+  for square in @squares { beside.extend(square.neighbors()) }
+  beside.keys().filter(square => not @squares.has(square))
+}
+
+// **Matching.** The square that a push takes is the one that the neighboring copy had there.
+pub proof fn push_takes_from_neighbor(tile: Tile, square: Square) {
+  claim tile.pattern.carries(tile.copy_at(square), tile.matching(square), square)
 }
 
 // **Area.** Every tile has the same number of squares, and none is counted twice.

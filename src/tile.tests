@@ -1,3 +1,7 @@
+import graph
+import ./sketch { after_pushes, named, wandered }
+import ./view
+
 // Lays copies on the floor as a tiler would, without slots or blocks: turn the tile about a point
 // to make a cluster, and slide the cluster along two directions.
 fn laid_copies(tile: Tile) -> List<List<Square>> {
@@ -46,3 +50,80 @@ fn expect_paved(tile: Tile) {
 }
 
 test "a plain tile paves the floor in each pattern" { expect_paved(Tile(each(Pattern.all))) }
+
+test "a reshaped tile still paves the floor" (pattern: Pattern, seed: u16, pushes: u8) {
+  expect_paved(wandered(pattern, seed, pushes))
+}
+
+// The labels of the squares that the push would cut off, and of those that it would enclose.
+fn faults(tile: Tile, label: Str) -> (Text, Text) {
+  _ = tile.pushed(named(tile, label)) catch refusal {
+    :would_break(damage) = refusal else panic("the square was in the tile")
+    return (damage.cut_off.map(view.label).join(" "), damage.enclosed.map(view.label).join(" "))
+  }
+
+  panic("the push was accepted")
+}
+
+test "a square that doesn't share a side with the tile is cut off" {
+  label = each("a1", "q6")
+  expect faults(Tile(each(Pattern.all)), label) == (label, "")
+}
+
+test "taking a square from the middle of the tile would leave a hole" {
+  expect faults(Tile(:slide), "r9") == ("r9", "l9")
+  expect faults(Tile(:half_turn), "r9") == ("r9", "o10")
+  expect faults(Tile(:quarter_turn), "r9") == ("r9", "m11")
+}
+
+test "taking the root of a toe would cut off the toe" {
+  expect faults(after_pushes(:slide, "q7 r7"), "p13") == ("q7 r7", "")
+}
+
+test "closing a ring would enclose a hole, and cut off the squares that match it" {
+  expect faults(after_pushes(:slide, "q8 r8 q10 r10"), "r9") == ("k9", "q9")
+}
+
+test "a square that the tile already has is refused" {
+  tile = after_pushes(:slide, "q9")
+  expect tile.pushed(named(tile, each("q9", "m10"))) fails :already_in_tile
+}
+
+// Judges a shape by other means. One piece has no holes if its squares, less the sides that they
+// share, plus the corners that four of them share, come to one. That's Euler's formula.
+fn is_sound(shape: Set<Square>) -> Bool {
+  reached = graph.reachable([shape.key_at(0)], at => {
+    [(0, 1), (1, 0), (0, -1), (-1, 0)]
+      .map(((x, y)) => Square { x: at.x + x, y: at.y + y })
+      .filter(next => shape.has(next))
+  })
+
+  var euler = shape.size
+  for Square { x, y } in shape {
+    (right, below) = (shape.has(Square { x: x + 1, y }), shape.has(Square { x, y: y + 1 }))
+    euler += Int(right and below and shape.has(Square { x: x + 1, y: y + 1 }))
+      - Int(right)
+      - Int(below)
+  }
+
+  reached.size == shape.size and euler == 1
+}
+
+test "a push is accepted just when it leaves a sound shape, and can be pushed back" (
+  pattern: Pattern,
+  seed: u16,
+  pushes: u8,
+) {
+  tile = wandered(pattern, seed, pushes)
+  for square in tile.border() {
+    taken = tile.matching(square)
+    wanted = Set.of(tile.squares.filter(at => at != taken) + [square])
+    next = tile.pushed(square) catch _ {
+      expect not is_sound(wanted)
+      continue
+    }
+
+    expect is_sound(wanted) and Set.of(next.squares) == wanted
+    expect next.pushed(taken) == tile
+  }
+}
