@@ -1,5 +1,6 @@
 // These tests run the real main on a simulated network, disk and clock.
-import server/scenarios { checkpoint, send_sigterm, start, write_bytes }
+import tasks
+import server/scenarios { checkpoint, power_loss, send_sigterm, set_disk_fault, start, write_bytes }
 
 with scenarios
 
@@ -50,5 +51,88 @@ test "a shutdown doesn't wait for an idle player" {
     expect since.exit_codes() == [0]
     expect checkpoint().at - since.at < 1000
     expect receive("ann") == "The halls are closing. Goodbye.\n"
+  })
+}
+
+// ## Pushing
+
+test "a push reshapes every copy, for everyone, and only in that room" {
+  with_server(() => {
+    elsewhere = send("cy", "go 2")
+    expect send("ann", "push q9").starts_with("You pushed out q9, and every copy gave up its k9.\n")
+    expect send("bob", "look").contains(" 9 . . . . . ////////////############////////////. . .  9")
+    expect send("cy", "look") == elsewhere
+  })
+}
+
+test "a refused push shows the squares at fault, and changes nothing" {
+  with_server(() => {
+    for label in "q8 r8 q10 r10".words() { _ = send("ann", "push {label}") }
+    before = send("ann", "look")
+    expect send("ann", "push r9") == """
+      Refused: trading l9 for r9 would enclose a hole () at q9, and split off !! k9.
+         j k l m n o p q r s
+       6 . . . . . . . . . .  6
+       7 . ############. . .  7
+       8 . . . ############.  8
+       9 . !!. ########()##.  9
+      10 . . . ############.  10
+      11 . ############. . .  11
+      12 . ############. . .  12
+      13 . . . . . . . . . .  13
+         j k l m n o p q r s
+
+      """
+    expect send("ann", "push q8") == "Refused: q8 is part of the tile already.\n"
+    expect send("ann", "push q99").starts_with("No square in view has that label.")
+    expect send("ann", "look") == before
+  })
+}
+
+test "when two pushes are each safe alone but split the tile together, just one is accepted" {
+  with_server(() => {
+    _ = send("ann", "push q7")
+    replies = simulate(
+      only: [],
+      () => tasks.map(
+        [("ann", "push r7"), ("bob", "push k7")],
+        ((player, line)) => send(player, line),
+      ),
+    )
+    expect replies.count(reply => reply.contains("You pushed out")) == 1
+    expect replies.count(reply => reply.contains("would split off !! r7.")) == 1
+  })
+}
+
+test "pushes that arrive together are all kept" {
+  with_server(() => {
+    simulate(only: [], () => {
+      _ = tasks.map_index(3, i => send("player{i}", "push q{7 + i}"))
+    })
+
+    for row in 7..10 {
+      expect send("ann", "push q{row}").contains("is part of the tile already")
+    }
+  })
+}
+
+test "a push that can't be saved says so, and isn't shown" {
+  with_server(() => {
+    before = send("ann", "look")
+    set_disk_fault(:full)
+    expect send("ann", "push q9").starts_with("That push couldn't be saved")
+    expect send("ann", "look") == before
+    set_disk_fault(:ok)
+    expect send("ann", "push q9").starts_with("You pushed out q9")
+  })
+}
+
+test "a confirmed push survives a power failure" {
+  with_server(() => {
+    _ = send("ann", "push q9")
+    before = send("ann", "look")
+    power_loss()
+    start([])
+    expect send("bob", "look") == before
   })
 }

@@ -1,7 +1,7 @@
 // Draws floors as text, with two characters for each square so that it looks square.
 import ./grid { Rectangle, Square }
 import ./pattern { Block, home }
-import ./tile { Tile }
+import ./tile { Damage, Tile }
 import ./view
 
 table Paint | text: Str {
@@ -12,6 +12,8 @@ table Paint | text: Str {
   clay      | "::"
   water     | "~~"
   heather   | "''"
+  cut_off   | "!!"
+  enclosed  | "()"
 }
 
 // The paints for the other copies. The last two are for when limbs reach past the nearest ones.
@@ -24,6 +26,15 @@ pub fn floor(tile: Tile) -> Text {
   draw(shown, square => {
     block = tile.copy_at(square)
     if block == home { :tile } else { paints.get(block) else panic("each copy in view is shaded") }
+  })
+}
+
+// The shape that a refused push would have left, by itself, with the squares at fault marked.
+pub fn damaged(damage: Damage) -> Text {
+  draw(Rectangle.around(damage.shape, 1), square => {
+    if damage.cut_off.has(square) { return :cut_off }
+    if damage.enclosed.has(square) { return :enclosed }
+    if damage.shape.has(square) { :tile } else { :sand }
   })
 }
 

@@ -1,7 +1,11 @@
 // Carries out one player's commands.
+import error
+import server/rules
 import ./directory
 import ./protocol { Command }
 import ./state { database, RoomNumber }
+import ./tile { Refusal }
+import ./view
 import ./wording
 
 pub type Player { room: RoomNumber = 1 }
@@ -12,6 +16,7 @@ pub fn Player.new() -> Player { Player {} }
 pub fn Player.run(edit self, command: Command) -> Text {
   match command {
     :look => @look()
+    :push(label) => @push(label)
     :go(room) => @go(room)
     :rooms(from) => directory.list_rooms(database.state(), from)
     :help => protocol.help
@@ -25,4 +30,27 @@ fn Player.go(edit self, room: RoomNumber) -> Text {
   if not database.state().rooms.has(room) { return "Room {room} is still empty. Try: rooms" }
   @room = room
   @look()
+}
+
+fn Player.push(self, label: Str) -> Text {
+  square = view.find(database.state().room(@room).tile.squares, label)
+    else return "No square in view has that label. Give its letter and then its number, as in: push q9"
+
+  push = database.change(rules.no_caller(), (state, _) => state.push(@room, square)) catch e {
+    return match e {
+      Refusal(refusal) => wording.refused(square, refusal)
+      error.Error(failure) => report_unsaved(failure)
+    }
+  }
+
+  "{wording.pushed("You", push)}\n{wording.room(@room, push.room)}"
+}
+
+fn report_unsaved(failure: error.Error) -> Text {
+  Log.line("can't save a push: {failure}")
+  if failure.had_no_effect() {
+    "That push couldn't be saved, so nothing changed. Try again later."
+  } else {
+    "That push may or may not have been saved. Look before you try again."
+  }
 }

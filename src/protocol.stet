@@ -3,10 +3,11 @@ import ./state { RoomNumber }
 
 pub const max_line_size = 1_024
 
-pub type Command = look | go(RoomNumber) | rooms(from: RoomNumber) | help | quit
+pub type Command = look | push(label: Text) | go(RoomNumber) | rooms(from: RoomNumber) | help | quit
 
 pub const help = """
   look          show the floor
+  push SQUARE   grow the tile into a square beside it, as in: push q9
   go N          walk to room N
   rooms [N]     list the paved rooms, from room N on
   help          show this again
@@ -16,6 +17,7 @@ pub const help = """
 pub fn parse(line: Str) -> Command? {
   match line.words().list() {
     ["look"] => :look
+    ["push", label] => :push(label)
     ["go", room] => :go(try parse_room(room))
     ["rooms"] => :rooms(1)
     ["rooms", from] => :rooms(try parse_room(from))

@@ -1,6 +1,7 @@
 // The saved rooms, and the rules that every change to them has to follow.
 import server/saved_state
 import server/store
+import ./grid { Square }
 import ./pattern { Pattern }
 import ./tile { Tile }
 
@@ -34,4 +35,15 @@ pub fn State.room(self, number: RoomNumber) -> Room {
 pub fn State.pave_halls(edit self) {
   if @rooms.size() > 0 { return }
   for index, pattern in Pattern.all { @rooms.insert(index + 1, Room { tile: Tile(pattern) }) }
+}
+
+// What a push did, and the room as it left it.
+pub data Push { added: Square, taken: Square, room: Room }
+
+pub fn State.push(edit self, number: RoomNumber, square: Square) -> Push {
+  var room = @room(number)
+  taken = room.tile.matching(square)
+  room.tile = room.tile.pushed(square)
+  @rooms.put(number, room)
+  Push { added: square, taken, room }
 }

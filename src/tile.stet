@@ -48,8 +48,13 @@ pub fn Tile.copy_at(self, square: Square) -> Block {
   block
 }
 
-// The shape that a push would have left, and the squares that are wrong with it.
-pub data Damage { shape: List<Square>, cut_off: List<Square>, enclosed: List<Square> }
+// What a push would have taken, the shape that it would have left, and the squares at fault.
+pub data Damage {
+  taken: Square,
+  shape: List<Square>,
+  cut_off: List<Square>,
+  enclosed: List<Square>,
+}
 
 pub type Refusal = already_in_tile | would_break(Damage)
 
@@ -89,7 +94,7 @@ pub fn Tile.pushed(self, square: Square) -> Tile fails Refusal {
   squares[@pattern.slot_of(square)] = square
   (cut_off, enclosed) = (shapes.cut_off(squares), shapes.enclosed(squares))
   if not cut_off.is_empty() or not enclosed.is_empty() {
-    fail Refusal.would_break(Damage { shape: squares, cut_off, enclosed })
+    fail Refusal.would_break(Damage { taken: @matching(square), shape: squares, cut_off, enclosed })
   }
 
   Tile { pattern: @pattern, squares }

@@ -1,7 +1,32 @@
-// What players are told about a room.
+// What players are told about a room, and about a push.
+import ./grid { Square }
 import ./picture
-import ./state { Room, RoomNumber }
+import ./state { Push, Room, RoomNumber }
+import ./tile { Refusal }
+import ./view { label }
 
 pub fn room(number: RoomNumber, shown: Room) -> Text {
   "Room {number}, repeated by {shown.tile.pattern.title}.\n{picture.floor(shown.tile)}"
 }
+
+pub fn pushed(who: Str, push: Push) -> Text {
+  "{who} pushed out {label(push.added)}, and every copy gave up its {label(push.taken)}."
+}
+
+pub fn refused(square: Square, refusal: Refusal) -> Text {
+  match refusal {
+    :already_in_tile => "Refused: {label(square)} is part of the tile already."
+    :would_break(damage) => {
+      var faults = List<Text>()
+      if not damage.enclosed.is_empty() {
+        faults.push("enclose a hole () at {labels(damage.enclosed)}")
+      }
+
+      if not damage.cut_off.is_empty() { faults.push("split off !! {labels(damage.cut_off)}") }
+      trade = "trading {label(damage.taken)} for {label(square)}"
+      "Refused: {trade} would {faults.join(", and ")}.\n{picture.damaged(damage)}"
+    }
+  }
+}
+
+fn labels(squares: [Square]) -> Text { squares.sorted_by(at => (at.y, at.x)).map(label).join(" ") }
