@@ -1,4 +1,5 @@
 // Draws floors as text, with two characters for each square so that it looks square.
+import ./anatomy
 import ./grid { Rectangle, Square }
 import ./pattern { Block, home }
 import ./tile { Damage, Tile }
@@ -6,6 +7,7 @@ import ./view
 
 table Paint | text: Str {
   tile      | "##"
+  limb      | "@@"
   sand      | ". "
   moss      | "//"
   slate     | "--"
@@ -19,11 +21,13 @@ table Paint | text: Str {
 // The paints for the other copies. The last two are for when limbs reach past the nearest ones.
 const shades: [Paint; 6] = [:sand, :moss, :slate, :clay, :water, :heather]
 
-// The tile, among the copies that surround it.
+// The tile with its limbs picked out, among the copies that surround it.
 pub fn floor(tile: Tile) -> Text {
   shown = view.around(tile.squares)
   paints = shade_copies(touching_copies(tile, shown))
+  limbs = anatomy.of(tile.squares).limbs
   draw(shown, square => {
+    if limbs.any(limb => limb.has(square)) { return :limb }
     block = tile.copy_at(square)
     if block == home { :tile } else { paints.get(block) else panic("each copy in view is shaded") }
   })

@@ -20,7 +20,7 @@ test "squares side by side look alike only if they're in the same copy" (
   lines = drawn.lines()
   looks = Map.of(shown.squares(), square => {
     column = 3 + 2 * (square.x - shown.left)
-    (square, copy lines[1 + square.y - shown.top][column..column + 2])
+    (square, lines[1 + square.y - shown.top][column..column + 2].replace("@@", "##"))
   })
 
   for square, look in looks {

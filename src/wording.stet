@@ -1,4 +1,5 @@
 // What players are told about a room, and about a push.
+import ./anatomy
 import ./grid { Square }
 import ./picture
 import ./state { Push, Room, RoomNumber }
@@ -6,7 +7,14 @@ import ./tile { Refusal }
 import ./view { label }
 
 pub fn room(number: RoomNumber, shown: Room) -> Text {
-  "Room {number}, repeated by {shown.tile.pattern.title}.\n{picture.floor(shown.tile)}"
+  title = "Room {number}, repeated by {shown.tile.pattern.title}."
+  "{title}\n{picture.floor(shown.tile)}\n{progress(shown)}"
+}
+
+fn progress(shown: Room) -> Text {
+  found = anatomy.of(shown.tile.squares)
+  body = "Body: {found.body.size} squares (needs {anatomy.min_body_size})."
+  "{body} Limbs @@: {found.limbs.size} (needs {anatomy.min_limbs})."
 }
 
 pub fn pushed(who: Str, push: Push) -> Text {
