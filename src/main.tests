@@ -1,6 +1,7 @@
 // These tests run the real main on a simulated network, disk and clock.
 import tasks
 import server/scenarios { checkpoint, power_loss, send_sigterm, set_disk_fault, start, write_bytes }
+import ./sketch { pushes_to_lizard }
 
 with scenarios
 
@@ -134,5 +135,42 @@ test "a confirmed push survives a power failure" {
     power_loss()
     start([])
     expect send("bob", "look") == before
+  })
+}
+
+// ## Waking
+
+// Leaves room 1 one push short of a lizard, and returns the command that would finish it.
+fn nearly_form_lizard(player: Str) -> Text {
+  (most, last) = pushes_to_lizard(:slide).cut_last(' ')
+  for label in most.words() {
+    expect send(player, "push {label}").contains("You pushed out")
+  }
+
+  "push {last else ""}"
+}
+
+test "when two players finish the same lizard at once, one wakes" {
+  with_server(() => {
+    finish = nearly_form_lizard("ann")
+    replies = simulate(only: [], () => tasks.map(["ann", "bob"], player => send(player, finish)))
+    expect replies.count(reply => reply.contains("You pushed out")) == 1
+    expect send("ann", "rooms").ends_with("\n4 rooms are paved.\n")
+  })
+}
+
+test "whatever fails, a push and its lizard are saved together, and kept if they were confirmed" {
+  with_server(() => {
+    finish = nearly_form_lizard("ann")
+    reply = simulate(() => send("ann", finish))
+
+    listing = send("reader", "rooms")
+    if send("reader", "look").contains("This floor's lizard has left.") {
+      expect listing.ends_with("\n4 rooms are paved.\n")
+      expect not reply.contains("nothing changed")
+    } else {
+      expect listing.ends_with("\n3 rooms are paved.\n")
+      expect not reply.contains("You pushed out")
+    }
   })
 }

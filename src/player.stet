@@ -24,7 +24,7 @@ pub fn Player.run(edit self, command: Command) -> Text {
   }
 }
 
-pub fn Player.look(self) -> Text { wording.room(@room, database.state().room(@room)) }
+pub fn Player.look(self) -> Text { wording.room(database.state(), @room) }
 
 fn Player.go(edit self, room: RoomNumber) -> Text {
   if not database.state().rooms.has(room) { return "Room {room} is still empty. Try: rooms" }
@@ -36,14 +36,17 @@ fn Player.push(self, label: Str) -> Text {
   square = view.find(database.state().room(@room).tile.squares, label)
     else return "No square in view has that label. Give its letter and then its number, as in: push q9"
 
-  push = database.change(rules.no_caller(), (state, _) => state.push(@room, square)) catch e {
+  seed = u64(Random.below(Int.max_value()))
+  push = database.change(rules.no_caller(), (state, _) => state.push(@room, square, seed)) catch e {
     return match e {
       Refusal(refusal) => wording.refused(square, refusal)
       error.Error(failure) => report_unsaved(failure)
     }
   }
 
-  "{wording.pushed("You", push)}\n{wording.room(@room, push.room)}"
+  reply = "{wording.pushed("You", push)}\n{@look()}"
+  colony = push.colony else return reply
+  "{reply}\n{wording.woke(@room, colony)}"
 }
 
 fn report_unsaved(failure: error.Error) -> Text {

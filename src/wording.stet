@@ -2,19 +2,32 @@
 import ./anatomy
 import ./grid { Square }
 import ./picture
-import ./state { Push, Room, RoomNumber }
+import ./state { Push, Room, RoomNumber, State }
 import ./tile { Refusal }
 import ./view { label }
 
-pub fn room(number: RoomNumber, shown: Room) -> Text {
+pub fn room(state: State, number: RoomNumber) -> Text {
+  shown = state.room(number)
   title = "Room {number}, repeated by {shown.tile.pattern.title}."
-  "{title}\n{picture.floor(shown.tile)}\n{progress(shown)}"
+  "{title}\n{picture.floor(shown.tile)}\n{progress(state, shown)}"
 }
 
-fn progress(shown: Room) -> Text {
-  found = anatomy.of(shown.tile.squares)
-  body = "Body: {found.body.size} squares (needs {anatomy.min_body_size})."
-  "{body} Limbs @@: {found.limbs.size} (needs {anatomy.min_limbs})."
+fn progress(state: State, shown: Room) -> Text {
+  match state.readiness(shown) {
+    :unformed => {
+      found = anatomy.of(shown.tile.squares)
+      body = "Body: {found.body.size} squares (needs {anatomy.min_body_size})."
+      "{body} Limbs @@: {found.limbs.size} (needs {anatomy.min_limbs})."
+    }
+    :resting => "This floor's lizard has left. To wake another, unmake the shape and form it anew."
+    :twin_of(twin) => "This very lizard woke once before, and went to room {twin}. Vary it."
+    :no_empty_room => "This lizard sleeps on, because there's no empty room left."
+    :ready => "This lizard is stirring. A push that keeps it well-formed may wake it."
+  }
+}
+
+pub fn woke(parent: RoomNumber, colony: RoomNumber) -> Text {
+  "A lizard peels itself off floor {parent} and crawls to an empty room! Follow it: go {colony}"
 }
 
 pub fn pushed(who: Str, push: Push) -> Text {

@@ -1,0 +1,73 @@
+import ./sketch { named, pushes_to_lizard }
+
+fn halls() -> State {
+  var state = State()
+  state.pave_halls()
+  state
+}
+
+// Makes the pushes, and returns the rooms that lizards walked to.
+fn State.play(edit self, number: RoomNumber, labels: Str) -> List<RoomNumber> {
+  var colonies = List<RoomNumber>()
+  for label in labels.words() {
+    push = @push(number, named(@room(number).tile, label), 1)
+    if push.colony is some(colony) { colonies.push(colony) }
+  }
+
+  colonies
+}
+
+test "the push that completes a lizard sends one to an empty room, and leaves the floor paved" {
+  var state = halls()
+  hall = each(1..=3)
+  pattern = state.room(hall).tile.pattern
+  (most, last) = pushes_to_lizard(pattern).cut_last(' ')
+  expect state.play(hall, most) == []
+  expect state.play(hall, last else "") == [4]
+  expect state.rooms.size() == 4
+  expect state.room(hall).tile == sketch.after_pushes(pattern, pushes_to_lizard(pattern))
+  expect state.room(4).origin?.parent == hall
+  expect state.room(4).tile == lizard.variant(state.room(hall).tile, 1)
+}
+
+test "a floor rests until its lizard is unmade, and then only a new shape wakes" {
+  var state = halls()
+  expect state.play(1, pushes_to_lizard(:slide)) == [4]
+  expect state.play(1, "q5 k11") == []
+  expect state.readiness(state.room(1)) == :resting
+  expect state.play(1, "o11 o5") == []
+  expect state.readiness(state.room(1)) == :twin_of(4)
+  expect state.play(1, "q5") == [5]
+}
+
+test "the last empty room is taken, and after that a push works but wakes nothing" {
+  var state = halls()
+  for number in 4..max_rooms { state.rooms.insert(number, Room { tile: Tile(:slide) }) }
+  expect state.play(1, pushes_to_lizard(:slide)) == [100_000]
+  expect state.play(2, pushes_to_lizard(:half_turn)) == []
+  expect state.readiness(state.room(2)) == :no_empty_room
+}
+
+// Whether the rules allow this edit, once room 4 has descended from room 1.
+fn is_allowed(make_edit: fn(edit State)) -> Bool {
+  var before = halls()
+  before.rooms.insert(4, child_of(1, :slide))
+  var after = copy before, tx = saved_state.fake_tx("", Moment.epoch())
+  make_edit(edit after)
+  saved_state.run_rules(before, after, edit tx)
+  tx.broken_rule is none
+}
+
+fn child_of(parent: RoomNumber, pattern: Pattern) -> Room {
+  Room { tile: Tile(pattern), origin: Origin { parent, outline: "{parent}" } }
+}
+
+test "the store refuses to lose a floor or to rewrite the family tree" {
+  expect is_allowed(state => state.rooms.put(5, child_of(4, :slide)))
+  expect not is_allowed(state => state.rooms.remove(4))
+  expect not is_allowed(state => state.rooms.put(4, child_of(2, :slide)))
+  expect not is_allowed(state => state.rooms.put(4, child_of(1, :half_turn)))
+  expect not is_allowed(state => state.rooms.put(5, child_of(5, :slide)))
+  expect not is_allowed(state => state.rooms.put(5, child_of(2, :slide)))
+  expect not is_allowed(state => state.rooms.put(5, Room { tile: Tile(:slide) }))
+}
