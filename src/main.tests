@@ -28,9 +28,9 @@ test "the three halls are paved once, however often the server starts" {
 
 test "a player walks to a paved room, but not to an empty one" {
   with_server(() => {
-    expect send("ann", "look").starts_with("Room 1, repeated by sliding.")
-    expect send("ann", "go 3").starts_with("Room 3, repeated by quarter turns.")
-    expect send("ann", "go 4") == "Room 4 is still empty. Try: rooms\n"
+    expect send("ann", "look").starts_with("Room 1, Amber Gecko: a founding hall")
+    expect send("ann", "go 3").starts_with("Room 3, Cobalt Anole: a founding hall")
+    expect send("ann", each("go 4", "tree 4")) == "Room 4 is still empty. Try: rooms\n"
     expect send("ann", "look").starts_with("Room 3")
   })
 }
@@ -148,6 +148,16 @@ fn nearly_form_lizard(player: Str) -> Text {
   }
 
   "push {last else ""}"
+}
+
+test "a player follows a lizard to its room, and finds it in the family tree" {
+  with_server(() => {
+    expect send("ann", nearly_form_lizard("ann")).ends_with("Follow it: go 4\n")
+    expect send("ann", "go 4").starts_with("Room 4, Russet Iguana: child of room 1")
+    expect send("ann", "tree").contains("(sliding)\n`- 4, Russet Iguana  <- you are here\n2, ")
+    expect send("ann", "tree 4").starts_with("Ancestors: 1\n4, ")
+    expect send("ann", "tree 1 5") == "1, Amber Gecko (sliding)\n"
+  })
 }
 
 test "when two players finish the same lizard at once, one wakes" {

@@ -19,6 +19,9 @@ pub fn Player.run(edit self, command: Command) -> Text {
     :push(label) => @push(label)
     :go(room) => @go(room)
     :rooms(from) => directory.list_rooms(database.state(), from)
+    :families => directory.all_families(database.state(), @room)
+    :family(top, from) =>
+      refuse_if_empty(top) else directory.family(database.state(), top, from, @room)
     :help => protocol.help
     :quit => "Goodbye."
   }
@@ -26,8 +29,12 @@ pub fn Player.run(edit self, command: Command) -> Text {
 
 pub fn Player.look(self) -> Text { wording.room(database.state(), @room) }
 
+fn refuse_if_empty(room: RoomNumber) -> Text? {
+  if database.state().rooms.has(room) { none } else { "Room {room} is still empty. Try: rooms" }
+}
+
 fn Player.go(edit self, room: RoomNumber) -> Text {
-  if not database.state().rooms.has(room) { return "Room {room} is still empty. Try: rooms" }
+  if refuse_if_empty(room) is some(refusal) { return refusal }
   @room = room
   @look()
 }

@@ -3,13 +3,22 @@ import ./state { RoomNumber }
 
 pub const max_line_size = 1_024
 
-pub type Command = look | push(label: Text) | go(RoomNumber) | rooms(from: RoomNumber) | help | quit
+pub type Command =
+  | look
+  | push(label: Text)
+  | go(RoomNumber)
+  | rooms(from: RoomNumber)
+  | families
+  | family(top: RoomNumber, from: RoomNumber)
+  | help
+  | quit
 
 pub const help = """
   look          show the floor
   push SQUARE   grow the tile into a square beside it, as in: push q9
   go N          walk to room N
   rooms [N]     list the paved rooms, from room N on
+  tree [N]      show the family tree of every floor, or of room N
   help          show this again
   quit          leave
   """
@@ -21,6 +30,9 @@ pub fn parse(line: Str) -> Command? {
     ["go", room] => :go(try parse_room(room))
     ["rooms"] => :rooms(1)
     ["rooms", from] => :rooms(try parse_room(from))
+    ["tree"] => :families
+    ["tree", top] => :family(try parse_room(top), 1)
+    ["tree", top, from] => :family(try parse_room(top), try parse_room(from))
     ["help"] => :help
     ["quit"] => :quit
     else => none

@@ -6,6 +6,17 @@ fn halls() -> State {
   state
 }
 
+// The halls, and then a room for each of these parents.
+pub fn with_parents(parents: [Int]) -> State {
+  var state = halls()
+  for index, parent in parents {
+    origin = Origin { parent, outline: "{index}" }
+    state.rooms.insert(index + 4, Room { tile: state.room(parent).tile, origin })
+  }
+
+  state
+}
+
 // Makes the pushes, and returns the rooms that lizards walked to.
 fn State.play(edit self, number: RoomNumber, labels: Str) -> List<RoomNumber> {
   var colonies = List<RoomNumber>()

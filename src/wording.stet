@@ -1,5 +1,6 @@
 // What players are told about a room, and about a push.
 import ./anatomy
+import ./directory
 import ./grid { Square }
 import ./picture
 import ./state { Push, Room, RoomNumber, State }
@@ -8,8 +9,7 @@ import ./view { label }
 
 pub fn room(state: State, number: RoomNumber) -> Text {
   shown = state.room(number)
-  title = "Room {number}, repeated by {shown.tile.pattern.title}."
-  "{title}\n{picture.floor(shown.tile)}\n{progress(state, shown)}"
+  "{directory.describe(state, number)}\n{picture.floor(shown.tile)}\n{progress(state, shown)}"
 }
 
 fn progress(state: State, shown: Room) -> Text {
