@@ -1,4 +1,4 @@
-// The listings that visitors browse: the rooms by number, and their family tree.
+// The listings that visitors browse: the rooms, who is in them, and their family tree.
 import ./pattern { Pattern }
 import ./state { RoomNumber, State }
 
@@ -16,7 +16,7 @@ const species: List<Text> = [
 ]
 
 // A room's number, and a name that makes it easier to remember.
-pub fn title(number: RoomNumber) -> Text {
+fn title(number: RoomNumber) -> Text {
   "{number}, {colors[(number - 1) % colors.size]} {species[(number - 1) % species.size]}"
 }
 
@@ -37,6 +37,14 @@ pub fn list_rooms(state: State, from: RoomNumber) -> Text {
   more: Text = if from + page_size <= paved { " For more: rooms {from + page_size}" } else { "" }
   lines.push("{paved} rooms are paved.{more}")
   lines.join("\n")
+}
+
+// The people have to be in the order of their rooms.
+pub fn list_people(people: [(RoomNumber, Text)]) -> Text {
+  people
+    .chunks_by(person => person.0)
+    .map(group => "Room {title(group[0].0)}: {group.map(person => person.1).join(", ")}")
+    .join("\n")
 }
 
 // The family of each founding hall. `here` is the visitor's own room.

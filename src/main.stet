@@ -8,6 +8,7 @@ import tasks
 import server/listener
 import server/rules
 import server/saved_state
+import ./crowd
 import ./state { database }
 import ./talk
 
@@ -34,6 +35,6 @@ fn main() {
   folder: Path = options.data?.path() else "data"
   with saved_state.Store = database.open_in(folder, saved_state.Options {}) {
     database.change(rules.no_caller(), (state, _) => state.pave_halls())
-    database.upkeep().run(() => serve(options.listen))
+    with crowd.Present = crowd.new() { database.upkeep().run(() => serve(options.listen)) }
   }
 }

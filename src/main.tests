@@ -16,18 +16,30 @@ fn send(player: Str, line: Str) -> Text {
 
 fn receive(player: Str) -> Text { write_bytes(player, "", 1s).bytes().utf8_lossy() }
 
-test "the three halls are paved once, however often the server starts" {
+fn join(player: Str) { expect send(player, player).contains("Room 1, Amber Gecko") }
+
+// Starts with these players in room 1, and nothing left for them to read.
+fn with_players(players: Str, scenario: fn()) {
   with_server(() => {
+    for player in players.words() { join(player) }
+    for player in players.words() { _ = receive(player) }
+    scenario()
+  })
+}
+
+test "the three halls are paved once, however often the server starts" {
+  with_players("ann", () => {
     listing = send("ann", "rooms")
     expect listing.ends_with("\n3 rooms are paved.\n")
     send_sigterm()
     start([])
+    join("bob")
     expect send("bob", "rooms") == listing
   })
 }
 
 test "a player walks to a paved room, but not to an empty one" {
-  with_server(() => {
+  with_players("ann", () => {
     expect send("ann", "look").starts_with("Room 1, Amber Gecko: a founding hall")
     expect send("ann", "go 3").starts_with("Room 3, Cobalt Anole: a founding hall")
     expect send("ann", each("go 4", "tree 4")) == "Room 4 is still empty. Try: rooms\n"
@@ -36,7 +48,7 @@ test "a player walks to a paved room, but not to an empty one" {
 }
 
 test "a typo keeps the connection open, and quit closes it" {
-  with_server(() => {
+  with_players("ann", () => {
     expect send("ann", "roms") == "I didn't follow that. Try: help\n"
     reply = write_bytes("ann", "quit\r\nrooms\r\n", 1s)
     expect reply.bytes() == "Goodbye.\n"
@@ -45,7 +57,7 @@ test "a typo keeps the connection open, and quit closes it" {
 }
 
 test "a shutdown doesn't wait for an idle player" {
-  with_server(() => {
+  with_players("ann", () => {
     _ = send("ann", "rooms")
     since = checkpoint()
     send_sigterm()
@@ -58,8 +70,9 @@ test "a shutdown doesn't wait for an idle player" {
 // ## Pushing
 
 test "a push reshapes every copy, for everyone, and only in that room" {
-  with_server(() => {
+  with_players("ann bob cy", () => {
     elsewhere = send("cy", "go 2")
+    expect receive("ann") == "* cy walks to room 2.\n"
     expect send("ann", "push q9").starts_with("You pushed out q9, and every copy gave up its k9.\n")
     expect send("bob", "look").contains(" 9 . . . . . ////////////############////////////. . .  9")
     expect send("cy", "look") == elsewhere
@@ -67,7 +80,7 @@ test "a push reshapes every copy, for everyone, and only in that room" {
 }
 
 test "a refused push shows the squares at fault, and changes nothing" {
-  with_server(() => {
+  with_players("ann", () => {
     for label in "q8 r8 q10 r10".words() { _ = send("ann", "push {label}") }
     before = send("ann", "look")
     expect send("ann", "push r9") == """
@@ -91,7 +104,7 @@ test "a refused push shows the squares at fault, and changes nothing" {
 }
 
 test "when two pushes are each safe alone but split the tile together, just one is accepted" {
-  with_server(() => {
+  with_players("ann bob", () => {
     _ = send("ann", "push q7")
     replies = simulate(
       only: [],
@@ -106,7 +119,7 @@ test "when two pushes are each safe alone but split the tile together, just one 
 }
 
 test "pushes that arrive together are all kept" {
-  with_server(() => {
+  with_players("ann player0 player1 player2", () => {
     simulate(only: [], () => {
       _ = tasks.map_index(3, i => send("player{i}", "push q{7 + i}"))
     })
@@ -118,7 +131,7 @@ test "pushes that arrive together are all kept" {
 }
 
 test "a push that can't be saved says so, and isn't shown" {
-  with_server(() => {
+  with_players("ann", () => {
     before = send("ann", "look")
     set_disk_fault(:full)
     expect send("ann", "push q9").starts_with("That push couldn't be saved")
@@ -129,11 +142,12 @@ test "a push that can't be saved says so, and isn't shown" {
 }
 
 test "a confirmed push survives a power failure" {
-  with_server(() => {
+  with_players("ann", () => {
     _ = send("ann", "push q9")
     before = send("ann", "look")
     power_loss()
     start([])
+    join("bob")
     expect send("bob", "look") == before
   })
 }
@@ -151,7 +165,7 @@ fn nearly_form_lizard(player: Str) -> Text {
 }
 
 test "a player follows a lizard to its room, and finds it in the family tree" {
-  with_server(() => {
+  with_players("ann", () => {
     expect send("ann", nearly_form_lizard("ann")).ends_with("Follow it: go 4\n")
     expect send("ann", "go 4").starts_with("Room 4, Russet Iguana: child of room 1")
     expect send("ann", "tree").contains("(sliding)\n`- 4, Russet Iguana  <- you are here\n2, ")
@@ -161,7 +175,7 @@ test "a player follows a lizard to its room, and finds it in the family tree" {
 }
 
 test "when two players finish the same lizard at once, one wakes" {
-  with_server(() => {
+  with_players("ann bob", () => {
     finish = nearly_form_lizard("ann")
     replies = simulate(only: [], () => tasks.map(["ann", "bob"], player => send(player, finish)))
     expect replies.count(reply => reply.contains("You pushed out")) == 1
@@ -170,10 +184,11 @@ test "when two players finish the same lizard at once, one wakes" {
 }
 
 test "whatever fails, a push and its lizard are saved together, and kept if they were confirmed" {
-  with_server(() => {
+  with_players("ann", () => {
     finish = nearly_form_lizard("ann")
     reply = simulate(() => send("ann", finish))
 
+    join("reader")
     listing = send("reader", "rooms")
     if send("reader", "look").contains("This floor's lizard has left.") {
       expect listing.ends_with("\n4 rooms are paved.\n")
@@ -182,5 +197,64 @@ test "whatever fails, a push and its lizard are saved together, and kept if they
       expect listing.ends_with("\n3 rooms are paved.\n")
       expect not reply.contains("You pushed out")
     }
+  })
+}
+
+// ## Company
+
+test "a name is held by one player, until their connection ends" {
+  with_players("ann cy", () => {
+    expect receive("new") == "Welcome to the Lizard Floor. What's your name?\n"
+    expect send("new", "push q9") == "A name is 1 to 20 letters or digits. What's yours?\n"
+    expect send("new", "ANN") == "Somebody here has that name. Choose another.\n"
+    scenarios.close("ann")
+    expect receive("cy") == "* ann leaves.\n"
+    expect send("new", "ann").starts_with("Room 1")
+    expect receive("cy") == "* ann comes in.\n"
+  })
+}
+
+test "when several ask for the same name at once, one gets it" {
+  with_server(() => {
+    replies = simulate(only: [], () => tasks.map_index(3, i => send("client{i}", "ann")))
+    expect replies.count(reply => reply.contains("Room 1")) == 1
+  })
+}
+
+test "speech and pushes reach the room, and a waking reaches everyone" {
+  with_players("ann bob cy", () => {
+    _ = send("cy", "go 2")
+    for player in ["ann", "bob"] { expect receive(player) == "* cy walks to room 2.\n" }
+    expect send("cy", "who") == "Room 1, Amber Gecko: ann, bob\nRoom 2, Jade Skink: cy\n"
+    expect send("ann", "say nice toe") == "You say: nice toe\n"
+    expect receive("bob") == "ann says: nice toe\n"
+
+    finish = nearly_form_lizard("ann")
+    seen = receive("bob")
+    expect seen.starts_with("* ann pushed out q8, and every copy gave up its k8.\nRoom 1")
+    expect seen.ends_with(send("ann", "look"))
+    expect receive("cy") == ""
+
+    _ = send("bob", "watch off")
+    _ = send("ann", finish)
+    waking = "* A lizard peels itself off floor 1 and crawls to an empty room! Follow it: go 4\n"
+    expect receive("bob") == "* ann pushed out o5, and every copy gave up its o11.\n{waking}"
+    expect receive("cy") == waking
+  })
+}
+
+test "a player who stops reading holds nobody up, and is told that they missed news" {
+  with_players("ann bob", () => {
+    speech = "s".repeat(1_000)
+    for _ in 0..200 { expect send("ann", "say {speech}") == "You say: {speech}\n" }
+    expect receive("bob").ends_with("\n* You fell behind, and missed some news.\n")
+    expect send("bob", "look").starts_with("Room 1")
+  })
+}
+
+test "a line that's too long ends the connection" {
+  with_players("ann bob", () => {
+    expect send("ann", "s".repeat(1_025)) == "That line is too long. Goodbye.\n"
+    expect receive("bob") == "* ann leaves.\n"
   })
 }

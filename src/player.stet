@@ -1,6 +1,7 @@
 // Carries out one player's commands.
 import error
 import server/rules
+import ./crowd { Badge }
 import ./directory
 import ./protocol { Command }
 import ./state { database, RoomNumber }
@@ -8,9 +9,21 @@ import ./tile { Refusal }
 import ./view
 import ./wording
 
-pub type Player { room: RoomNumber = 1 }
+const entrance = 1
 
-pub fn Player.new() -> Player { Player {} }
+pub unique type Player { pub readonly badge: Badge, is_watching: Bool = true }
+
+// Returns none if the name is in use.
+pub fn Player.join(name: Str) -> Player? { Player { badge: try crowd.join(name, entrance) } }
+
+// What others have done since the last call. However many pushes that was, the floor is drawn once.
+pub fn Player.take_news(self) -> Text {
+  news = @badge.take_news()
+  var text = copy news.text
+  if news.is_incomplete { text.add("* You fell behind, and missed some news.\n") }
+  if news.has_floor_changed and @is_watching { text.add("{@look()}\n") }
+  text
+}
 
 // Returns the reply.
 pub fn Player.run(edit self, command: Command) -> Text {
@@ -19,15 +32,24 @@ pub fn Player.run(edit self, command: Command) -> Text {
     :push(label) => @push(label)
     :go(room) => @go(room)
     :rooms(from) => directory.list_rooms(database.state(), from)
-    :families => directory.all_families(database.state(), @room)
+    :families => directory.all_families(database.state(), @badge.room())
     :family(top, from) =>
-      refuse_if_empty(top) else directory.family(database.state(), top, from, @room)
+      refuse_if_empty(top) else directory.family(database.state(), top, from, @badge.room())
+    :who => directory.list_people(crowd.everyone())
+    :say(words) => {
+      @badge.tell_room("{@badge.name} says: {words}")
+      "You say: {words}"
+    }
+    :watch(is_on) => {
+      @is_watching = is_on
+      "The floor {if is_on { "will" } else { "won't" }} be redrawn when others push."
+    }
     :help => protocol.help
     :quit => "Goodbye."
   }
 }
 
-pub fn Player.look(self) -> Text { wording.room(database.state(), @room) }
+pub fn Player.look(self) -> Text { wording.room(database.state(), @badge.room()) }
 
 fn refuse_if_empty(room: RoomNumber) -> Text? {
   if database.state().rooms.has(room) { none } else { "Room {room} is still empty. Try: rooms" }
@@ -35,25 +57,29 @@ fn refuse_if_empty(room: RoomNumber) -> Text? {
 
 fn Player.go(edit self, room: RoomNumber) -> Text {
   if refuse_if_empty(room) is some(refusal) { return refusal }
-  @room = room
+  @badge.walk_to(room)
   @look()
 }
 
 fn Player.push(self, label: Str) -> Text {
-  square = view.find(database.state().room(@room).tile.squares, label)
+  room = @badge.room()
+  square = view.find(database.state().room(room).tile.squares, label)
     else return "No square in view has that label. Give its letter and then its number, as in: push q9"
 
   seed = u64(Random.below(Int.max_value()))
-  push = database.change(rules.no_caller(), (state, _) => state.push(@room, square, seed)) catch e {
+  push = database.change(rules.no_caller(), (state, _) => state.push(room, square, seed)) catch e {
     return match e {
       Refusal(refusal) => wording.refused(square, refusal)
       error.Error(failure) => report_unsaved(failure)
     }
   }
 
+  @badge.tell_room("* {wording.pushed(@badge.name, push)}", has_floor_changed: true)
   reply = "{wording.pushed("You", push)}\n{@look()}"
   colony = push.colony else return reply
-  "{reply}\n{wording.woke(@room, colony)}"
+  waking = "* {wording.woke(room, colony)}"
+  @badge.tell_everyone(waking)
+  "{reply}\n{waking}"
 }
 
 fn report_unsaved(failure: error.Error) -> Text {

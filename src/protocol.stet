@@ -2,6 +2,7 @@
 import ./state { RoomNumber }
 
 pub const max_line_size = 1_024
+pub const max_name_size = 20
 
 pub type Command =
   | look
@@ -10,6 +11,9 @@ pub type Command =
   | rooms(from: RoomNumber)
   | families
   | family(top: RoomNumber, from: RoomNumber)
+  | who
+  | say(Text)
+  | watch(is_on: Bool)
   | help
   | quit
 
@@ -19,12 +23,16 @@ pub const help = """
   go N          walk to room N
   rooms [N]     list the paved rooms, from room N on
   tree [N]      show the family tree of every floor, or of room N
+  who           list who is in which room
+  say WORDS     speak to your room
+  watch on|off  redraw the floor when others push, or don't
   help          show this again
   quit          leave
   """
 
 pub fn parse(line: Str) -> Command? {
-  match line.words().list() {
+  words = line.words().list()
+  match words {
     ["look"] => :look
     ["push", label] => :push(label)
     ["go", room] => :go(try parse_room(room))
@@ -33,6 +41,9 @@ pub fn parse(line: Str) -> Command? {
     ["tree"] => :families
     ["tree", top] => :family(try parse_room(top), 1)
     ["tree", top, from] => :family(try parse_room(top), try parse_room(from))
+    ["who"] => :who
+    ["say", _, ..] => :say(try parse_speech(words[1..].join(" ")))
+    ["watch", setting] => :watch(try parse_switch(setting))
     ["help"] => :help
     ["quit"] => :quit
     else => none
@@ -41,5 +52,27 @@ pub fn parse(line: Str) -> Command? {
 
 fn parse_room(word: Str) -> RoomNumber? { RoomNumber.of(try word.parse_digits(10)) }
 
+table parse_switch(word: Str) -> Bool? {
+  "on"  => true
+  "off" => false
+  else  => none
+}
+
+// A control character could take over a listener's terminal, or pass for somebody else's line.
+fn parse_speech(text: Str) -> Text? {
+  if text.chars.any(char => char.is_unsafe_to_print()) { none } else { text }
+}
+
+// Names are in lower case, so a line that starts with one can't pass for the server's own.
+pub fn parse_name(line: Str) -> Text? {
+  name = line.trim().lower_ascii()
+  is_plain = name.bytes.all(byte => byte is 'a'..='z' | '0'..='9')
+  if is_plain and 1 <= name.size <= max_name_size { name } else { none }
+}
+
+expect parse_name(" Ann2 ") == "ann2"
+expect parse_name(each("", "ann lee", "*", "abcdefghijklmnopqrstu")) is none
+expect parse("say  olé,\tlizard") == :say("olé, lizard")
+expect parse(each("say", "say \u{1b}[2J", "say \u{9b}2J", "say \u{202e}x", "watch maybe")) is none
 expect parse("  rooms   21 ") == :rooms(21)
 expect parse(each("rooms 0", "rooms -1", "rooms 100001", "rooms 99999999999999999999")) is none

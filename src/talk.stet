@@ -1,19 +1,34 @@
-// Handles one connection: it reads each line, carries it out and sends the reply.
+// Handles one connection: it asks for a name, and then answers commands and passes on news.
 import net
 import server/listener
 import ./player { Player }
-import ./protocol
+import ./protocol { max_line_size }
 
+// The timeouts are for giving a name, and for finishing a line.
 pub const options: listener.Options = listener.Options {
+  max_connections: 1_000,
   files_per_connection: 0,
+  memory_per_connection: 128 << 10,
+  idle_timeout: 2m,
+  request_read_timeout: 2m,
   shutdown_timeout: 4s,
 }
 
 pub fn handle_connection(edit connection: listener.Connection) {
-  var player = Player()
+  var player = admit(edit connection)
+  connection.send(
+    "{player.look()}\nThe tile is ##. Grow it with push and a square beside it, or type: help\n"
+  )
+  connection.idle_timeout = forever  // A player may only watch. TCP keepalive drops a dead one.
   loop {
+    connection.send(player.take_news())
     connection.mark_idle()  // A shutdown doesn't wait for a connection that is between requests.
-    line = connection.read_line(protocol.max_line_size).utf8_lossy()
+    bytes = connection.read_line_or(
+      max_line_size,
+      player.badge.news_signal(),
+      () => player.badge.has_news(),
+    ) else continue
+    line = bytes.utf8_lossy()
     if line.is_blank() { continue }
     command = protocol.parse(line) else {
       connection.send("I didn't follow that. Try: help\n")
@@ -22,6 +37,20 @@ pub fn handle_connection(edit connection: listener.Connection) {
 
     connection.send("{player.run(command)}\n")
     if command is :quit { return }
+  }
+}
+
+fn admit(edit connection: listener.Connection) -> Player {
+  connection.send("Welcome to the Lizard Floor. What's your name?\n")
+  loop {
+    connection.mark_idle()
+    name = protocol.parse_name(connection.read_line(max_line_size).utf8_lossy()) else {
+      connection.send("A name is 1 to {protocol.max_name_size} letters or digits. What's yours?\n")
+      continue
+    }
+
+    if Player.join(name) is some(player) { return player }
+    connection.send("Somebody here has that name. Choose another.\n")
   }
 }
 

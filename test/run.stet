@@ -12,8 +12,10 @@ fn main() {
   if Exec.stream(server, :output)?.next() is none { panic("the server didn't start") }
 
   client = net.connect("127.0.0.1", port)
-  client.add("rooms\n".bytes)
-  if not (client.next() else []).contains("3 rooms are paved") { panic("there are no halls") }
+  client.add("ann\nrooms\nquit\n".bytes)
+  var heard = List<u8>()
+  while client.next() is some(bytes) { heard.extend(bytes) }
+  if not heard.contains("3 rooms are paved") { panic("there are no halls") }
 
   if exec.stop(server, :term, 10s) is not :exited(0) { panic("the server didn't stop cleanly") }
 }
