@@ -258,3 +258,12 @@ test "a line that's too long ends the connection" {
     expect receive("bob") == "* ann leaves.\n"
   })
 }
+
+test "color is only for the player who asks for it" {
+  with_players("ann bob", () => {
+    plain = send("ann", "look")
+    expect not plain.contains("\u{1b}") and send("ann", "color on").contains("\u{1b}")
+    expect send("bob", "look") == plain
+    expect send("ann", "color off") == plain
+  })
+}

@@ -5,28 +5,31 @@ import ./pattern { Block, home }
 import ./tile { Damage, Tile }
 import ./view
 
-table Paint | text: Str {
-  tile      | "##"
-  limb      | "@@"
-  sand      | ". "
-  moss      | "//"
-  slate     | "--"
-  clay      | "::"
-  water     | "~~"
-  heather   | "''"
-  cut_off   | "!!"
-  enclosed  | "()"
+pub type Style = plain | color
+
+// In color, a square is its `mark` in black, on one of a terminal's 256 backgrounds.
+table Paint | text: Str | mark: Str | background: Int {
+  tile      | "##"      | "##"      | 220
+  limb      | "@@"      | "@@"      | 214
+  sand      | ". "      | "  "      | 187
+  moss      | "//"      | "  "      | 65
+  slate     | "--"      | "  "      | 238
+  clay      | "::"      | "  "      | 131
+  water     | "~~"      | "  "      | 67
+  heather   | "''"      | "  "      | 139
+  cut_off   | "!!"      | "!!"      | 196
+  enclosed  | "()"      | "()"      | 51
 }
 
 // The paints for the other copies. The last two are for when limbs reach past the nearest ones.
 const shades: [Paint; 6] = [:sand, :moss, :slate, :clay, :water, :heather]
 
 // The tile with its limbs picked out, among the copies that surround it.
-pub fn floor(tile: Tile) -> Text {
+pub fn floor(tile: Tile, style: Style) -> Text {
   shown = view.around(tile.squares)
   paints = shade_copies(touching_copies(tile, shown))
   limbs = anatomy.of(tile.squares).limbs
-  draw(shown, square => {
+  draw(shown, style, square => {
     if limbs.any(limb => limb.has(square)) { return :limb }
     block = tile.copy_at(square)
     if block == home { :tile } else { paints.get(block) else panic("each copy in view is shaded") }
@@ -34,8 +37,8 @@ pub fn floor(tile: Tile) -> Text {
 }
 
 // The shape that a refused push would have left, by itself, with the squares at fault marked.
-pub fn damaged(damage: Damage) -> Text {
-  draw(Rectangle.around(damage.shape, 1), square => {
+pub fn damaged(damage: Damage, style: Style) -> Text {
+  draw(Rectangle.around(damage.shape, 1), style, square => {
     if damage.cut_off.has(square) { return :cut_off }
     if damage.enclosed.has(square) { return :enclosed }
     if damage.shape.has(square) { :tile } else { :sand }
@@ -77,17 +80,31 @@ fn shade_copies(touching: Map<Block, Set<Block>>) -> Map<Block, Paint> {
   paints
 }
 
-fn draw(shown: Rectangle, paint_at: fn(Square) -> Paint) -> Text {
+fn draw(shown: Rectangle, style: Style, paint_at: fn(Square) -> Paint) -> Text {
   var letters: Text = "  "
   for x in shown.left..=shown.right { letters.add(" {view.column_label(x)}") }
 
   var rows = ""
   for y in shown.top..=shown.bottom {
     number = "{view.row_label(y)}"
-    rows.add("{number.pad_start(2)} ")
-    for x in shown.left..=shown.right { rows.add(paint_at(Square { x, y }).text) }
-    rows.add(" {number}\n")
+    paints =
+      List.filled_by(shown.right - shown.left + 1, at => paint_at(Square { x: shown.left + at, y }))
+    rows.add("{number.pad_start(2)} {draw_row(paints, style)} {number}\n")
   }
 
   "{letters}\n{rows}{letters}"
+}
+
+fn draw_row(paints: [Paint], style: Style) -> Text {
+  match style {
+    :plain => paints.map(paint => paint.text).join("")
+    :color => {
+      var row = ""
+      for run in paints.chunks_by(paint => paint) {
+        row.add("\u{1b}[30;48;5;{run[0].background}m{run[0].mark.repeat(run.size)}")
+      }
+
+      "{row}\u{1b}[0m"
+    }
+  }
 }

@@ -3,6 +3,7 @@ import error
 import server/rules
 import ./crowd { Badge }
 import ./directory
+import ./picture { Style }
 import ./protocol { Command }
 import ./state { database, RoomNumber }
 import ./tile { Refusal }
@@ -11,7 +12,11 @@ import ./wording
 
 const entrance = 1
 
-pub unique type Player { pub readonly badge: Badge, is_watching: Bool = true }
+pub unique type Player {
+  pub readonly badge: Badge,
+  is_watching: Bool = true,
+  style: Style = :plain,
+}
 
 // Returns none if the name is in use.
 pub fn Player.join(name: Str) -> Player? { Player { badge: try crowd.join(name, entrance) } }
@@ -44,12 +49,16 @@ pub fn Player.run(edit self, command: Command) -> Text {
       @is_watching = is_on
       "The floor {if is_on { "will" } else { "won't" }} be redrawn when others push."
     }
+    :color(is_on) => {
+      @style = if is_on { :color } else { :plain }
+      @look()
+    }
     :help => protocol.help
     :quit => "Goodbye."
   }
 }
 
-pub fn Player.look(self) -> Text { wording.room(database.state(), @badge.room()) }
+pub fn Player.look(self) -> Text { wording.room(database.state(), @badge.room(), @style) }
 
 fn refuse_if_empty(room: RoomNumber) -> Text? {
   if database.state().rooms.has(room) { none } else { "Room {room} is still empty. Try: rooms" }
@@ -69,7 +78,7 @@ fn Player.push(self, label: Str) -> Text {
   seed = u64(Random.below(Int.max_value()))
   push = database.change(rules.no_caller(), (state, _) => state.push(room, square, seed)) catch e {
     return match e {
-      Refusal(refusal) => wording.refused(square, refusal)
+      Refusal(refusal) => wording.refused(square, refusal, @style)
       error.Error(failure) => report_unsaved(failure)
     }
   }

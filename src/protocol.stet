@@ -1,4 +1,5 @@
 // What a player may type.
+import ./anatomy { min_body_size, min_limb_size, min_limbs }
 import ./state { RoomNumber }
 
 pub const max_line_size = 1_024
@@ -14,6 +15,7 @@ pub type Command =
   | who
   | say(Text)
   | watch(is_on: Bool)
+  | color(is_on: Bool)
   | help
   | quit
 
@@ -26,8 +28,17 @@ pub const help = """
   who           list who is in which room
   say WORDS     speak to your room
   watch on|off  redraw the floor when others push, or don't
+  color on|off  draw the floor in a terminal's colors, or don't
   help          show this again
   quit          leave
+
+  The floor is paved with copies of the tile ##. When you push out a square, every
+  copy gives up the matching one. To undo a push, push the square that it took.
+  The tile has to stay in one piece, with no holes.
+
+  A lizard wakes when the tile has a body of {min_body_size} squares, at least two thick, and
+  {min_limbs} limbs @@. A limb is {min_limb_size} or more squares, one thick, with a free end.
+  On a plain square, a good start is to push q8, r8 and s8.
   """
 
 pub fn parse(line: Str) -> Command? {
@@ -44,6 +55,7 @@ pub fn parse(line: Str) -> Command? {
     ["who"] => :who
     ["say", _, ..] => :say(try parse_speech(words[1..].join(" ")))
     ["watch", setting] => :watch(try parse_switch(setting))
+    ["color", setting] => :color(try parse_switch(setting))
     ["help"] => :help
     ["quit"] => :quit
     else => none
@@ -73,6 +85,9 @@ pub fn parse_name(line: Str) -> Text? {
 expect parse_name(" Ann2 ") == "ann2"
 expect parse_name(each("", "ann lee", "*", "abcdefghijklmnopqrstu")) is none
 expect parse("say  olé,\tlizard") == :say("olé, lizard")
-expect parse(each("say", "say \u{1b}[2J", "say \u{9b}2J", "say \u{202e}x", "watch maybe")) is none
+
+expect parse(each("say", "say \u{1b}[2J", "say \u{9b}2J", "say \u{202e}x", "watch maybe", "color"))
+  is none
+
 expect parse("  rooms   21 ") == :rooms(21)
 expect parse(each("rooms 0", "rooms -1", "rooms 100001", "rooms 99999999999999999999")) is none

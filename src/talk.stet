@@ -16,9 +16,7 @@ pub const options: listener.Options = listener.Options {
 
 pub fn handle_connection(edit connection: listener.Connection) {
   var player = admit(edit connection)
-  connection.send(
-    "{player.look()}\nThe tile is ##. Grow it with push and a square beside it, or type: help\n"
-  )
+  connection.send("{player.look()}\nThe tile is ##. Try: push q8, color on, help\n")
   connection.idle_timeout = forever  // A player may only watch. TCP keepalive drops a dead one.
   loop {
     connection.send(player.take_news())

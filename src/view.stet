@@ -32,16 +32,18 @@ fn moved_to_hold(first: Int, last: Int, low: Int, high: Int) -> (Int, Int) {
   (first + shift, max(last + shift, high))
 }
 
-// Finds the square that has this label in the view of a shape.
+// Finds the square that has this label in the view of a shape. A capital letter stands for the
+// small one, unless its own column is in view.
 pub fn find(shape: [Square], wanted: Str) -> Square? {
-  around(shape).squares().first_where(square => label(square) == wanted)
+  shown = Map.of(around(shape).squares(), square => (label(square), square))
+  shown.get(wanted) else shown.get(wanted.lower_ascii())
 }
 
 test "the home block starts at k7, and a label outside the view names nothing" {
   corner = Square { x: 0, y: 0 }
   expect around([corner]) == usual
-  expect find([corner], "k7") == corner
-  expect find([corner], each("", "k", "7", "K7", "k0", "k19", "k-1", "é7")) is none
+  expect find([corner], each("k7", "K7")) == corner
+  expect find([corner], each("", "k", "7", "K19", "k0", "k19", "k-1", "é7")) is none
 }
 
 test "the longest tile can be named, wherever it has crept to" (x: i32, y: i32) {

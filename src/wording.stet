@@ -2,14 +2,14 @@
 import ./anatomy
 import ./directory
 import ./grid { Square }
-import ./picture
+import ./picture { Style }
 import ./state { Push, Room, RoomNumber, State }
 import ./tile { Refusal }
 import ./view { label }
 
-pub fn room(state: State, number: RoomNumber) -> Text {
+pub fn room(state: State, number: RoomNumber, style: Style) -> Text {
   shown = state.room(number)
-  "{directory.describe(state, number)}\n{picture.floor(shown.tile)}\n{progress(state, shown)}"
+  "{directory.describe(state, number)}\n{picture.floor(shown.tile, style)}\n{progress(state, shown)}"
 }
 
 fn progress(state: State, shown: Room) -> Text {
@@ -19,7 +19,7 @@ fn progress(state: State, shown: Room) -> Text {
       body = "Body: {found.body.size} squares (needs {anatomy.min_body_size})."
       "{body} Limbs @@: {found.limbs.size} (needs {anatomy.min_limbs})."
     }
-    :resting => "This floor's lizard has left. To wake another, unmake the shape and form it anew."
+    :resting => "This floor's lizard has left. To wake another, unmake it and form a new one."
     :twin_of(twin) => "This very lizard woke once before, and went to room {twin}. Vary it."
     :no_empty_room => "This lizard sleeps on, because there's no empty room left."
     :ready => "This lizard is stirring. A push that keeps it well-formed may wake it."
@@ -34,7 +34,7 @@ pub fn pushed(who: Str, push: Push) -> Text {
   "{who} pushed out {label(push.added)}, and every copy gave up its {label(push.taken)}."
 }
 
-pub fn refused(square: Square, refusal: Refusal) -> Text {
+pub fn refused(square: Square, refusal: Refusal, style: Style) -> Text {
   match refusal {
     :already_in_tile => "Refused: {label(square)} is part of the tile already."
     :would_break(damage) => {
@@ -45,7 +45,7 @@ pub fn refused(square: Square, refusal: Refusal) -> Text {
 
       if not damage.cut_off.is_empty() { faults.push("split off !! {labels(damage.cut_off)}") }
       trade = "trading {label(damage.taken)} for {label(square)}"
-      "Refused: {trade} would {faults.join(", and ")}.\n{picture.damaged(damage)}"
+      "Refused: {trade} would {faults.join(", and ")}.\n{picture.damaged(damage, style)}"
     }
   }
 }
