@@ -267,3 +267,18 @@ test "color is only for the player who asks for it" {
     expect send("ann", "color off") == plain
   })
 }
+
+test "a flood of commands is slowed to ten a second, and none is dropped" {
+  with_players("ann", () => {
+    since = checkpoint()
+    expected = "You say: hi\n".repeat(150)
+    reply = scenarios.write_bytes_until(
+      "ann",
+      "say hi\n".repeat(150),
+      10s,
+      so_far => so_far.bytes().size >= expected.size,
+    )
+    expect reply.bytes() == expected
+    expect 5_000 <= checkpoint().at - since.at < 5_500
+  })
+}

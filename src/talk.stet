@@ -1,5 +1,7 @@
 // Handles one connection: it asks for a name, and then answers commands and passes on news.
 import net
+import rate_limit { Bucket, BucketLimit }
+import tasks
 import server/listener
 import ./player { Player }
 import ./protocol { max_line_size }
@@ -14,10 +16,15 @@ pub const options: listener.Options = listener.Options {
   shutdown_timeout: 4s,
 }
 
+// Faster than anyone types, and enough to paste a whole lizard. Beyond it, commands wait their
+// turn.
+const pace: BucketLimit = BucketLimit { n: 10, per: 1s, burst: 100 }
+
 pub fn handle_connection(edit connection: listener.Connection) {
   var player = admit(edit connection)
   connection.send("{player.look()}\nThe tile is ##. Try: push q8, color on, help\n")
   connection.idle_timeout = forever  // A player may only watch. TCP keepalive drops a dead one.
+  var allowance = Bucket.full(pace, Clock.monotonic())
   loop {
     connection.send(player.take_news())
     connection.mark_idle()  // A shutdown doesn't wait for a connection that is between requests.
@@ -33,8 +40,16 @@ pub fn handle_connection(edit connection: listener.Connection) {
       continue
     }
 
+    wait_for_turn(edit connection, edit allowance)
     connection.send("{player.run(command)}\n")
     if command is :quit { return }
+  }
+}
+
+fn wait_for_turn(edit connection: listener.Connection, edit allowance: Bucket) {
+  while allowance.try_take(pace, Clock.monotonic()) is :wait(delay) {
+    connection.flush()
+    if tasks.sleep(delay) is not :woke { fail listener.EndReason.draining }
   }
 }
 
