@@ -1,21 +1,68 @@
-// Tries the built server over real sockets. Its path is in PROGRAM, and a free port is in PORT.
+// Tries the built server over real sockets, with a full hall. Its path is in PROGRAM, and a free
+// port is in PORT.
 import exec
 import net
 import settings
 
-fn main() {
+const players = 1_000
+
+fn start_server(port: net.Port) -> exec.Child {
   program = Env.get("PROGRAM") else panic("PROGRAM isn't set")
-  port = settings.port("PORT") else panic("PORT isn't set")
   command = exec.any_program(program, ["--listen", "127.0.0.1:{port}"])
   :started(server) = exec.start(command, exec.Start { output: :pipe, error: :inherit })
     else panic("the server didn't start")
   if Exec.stream(server, :output)?.next() is none { panic("the server didn't start") }
+  server
+}
 
-  client = net.connect("127.0.0.1", port)
-  client.add("ann\nrooms\nquit\n".bytes)
+// Sends some lines, and returns what arrives up to and including the expected words.
+fn ask(client: net.Conn, lines: Str, expected: Str) -> Text {
+  client.add("{lines}\n".bytes)
   var heard = List<u8>()
-  while client.next() is some(bytes) { heard.extend(bytes) }
-  if not heard.contains("3 rooms are paved") { panic("there are no halls") }
+  while not heard.contains(expected) {
+    heard.extend(client.next() else panic("the connection ended before the expected reply"))
+  }
 
-  if exec.stop(server, :term, 10s) is not :exited(0) { panic("the server didn't stop cleanly") }
+  heard.utf8_lossy()
+}
+
+fn tour(port: net.Port) -> Text {
+  ask(net.connect("127.0.0.1", port), "guide\ngo 4\ntree\nrooms\nquit", "Goodbye.\n")
+}
+
+// Everyone has the longest name, and hears the longest speech.
+fn play_in_full_hall(port: net.Port) {
+  var clients = List<net.Conn>()
+  for number in 0..players {
+    clients.push(net.connect("127.0.0.1", port))
+    _ = ask(clients[number], number.zero_pad(20), "The tile is ##")
+  }
+
+  _ = ask(net.connect("127.0.0.1", port), "", "The halls are crowded")
+  _ = ask(clients[0], "who", ", {(players - 1).zero_pad(20)}\n")
+
+  speech = "s".repeat(1_020)
+  _ = ask(clients[0], "say {speech}", "You say")
+  for label in "q8 r8 s8 q10 r10 s10 p6 p5 o5".words() {
+    _ = ask(clients[0], "push {label}", "You pushed out {label}")
+  }
+
+  for client in clients[1..] {
+    if not ask(client, "", "Follow it: go 4").contains(speech) {
+      panic("a player missed the speech")
+    }
+  }
+}
+
+fn main() {
+  port = settings.port("PORT") else panic("PORT isn't set")
+  first = start_server(port)
+  play_in_full_hall(port)
+  _ = exec.stop(first, :kill, 10s)
+
+  second = start_server(port)
+  seen = tour(port)
+  if not seen.contains("This floor's lizard has left") { panic("the pushes were lost") }
+  if not seen.contains("`- 4, Russet Iguana") { panic("the lizard's room was lost") }
+  if exec.stop(second, :term, 10s) is not :exited(0) { panic("the server didn't stop cleanly") }
 }
