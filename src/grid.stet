@@ -33,9 +33,7 @@ pub fn Rectangle.around(squares: [Square], margin: Size) -> Rectangle {
 
   Square { x, y } = squares[0]
   var left = x, top = y, right = x, bottom = y
-  for at, square in squares {
-    invariant every done in squares[..at] { left <= done.x <= right and top <= done.y <= bottom }
-
+  for square in squares {
     left = min(left, square.x - margin)
     top = min(top, square.y - margin)
     right = max(right, square.x + margin)
@@ -51,15 +49,7 @@ pub fn Rectangle.squares(self) -> List<Square> {
 
   var squares = List<Square>()
   for y in @top..@bottom + 1 {
-    invariant every at: Square { squares.has(at) == (@has(at) and at.y < y) }
-
-    for x in @left..@right + 1 {
-      invariant every at: Square {
-        squares.has(at) == (@has(at) and (at.y < y or (at.y == y and at.x < x)))
-      }
-
-      squares.push(Square { x, y })
-    }
+    for x in @left..@right + 1 { squares.push(Square { x, y }) }
   }
 
   squares

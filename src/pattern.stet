@@ -92,11 +92,8 @@ pub proof fn carrying_keeps_slot(pattern: Pattern, block: Block, from: Square, t
 
   if pattern.carries(block, from, to) {
     turns = pattern.turns(block)
-    prove in_block(to) == turned(in_block(from), turns) by { cases turns }
-    prove pattern.turns(block_of(to)) == (pattern.turns(block_of(from)) + turns) % 4 by {
-      cases pattern
-      cases turns
-    }
+    prove in_block(to) == turned(in_block(from), turns)
+    prove pattern.turns(block_of(to)) == (pattern.turns(block_of(from)) + turns) % 4
   }
 }
 

@@ -36,14 +36,14 @@ fn spread(shape: [Square], starts: [Square]) -> List<Square> {
 
   var reached = copy starts, done = 0
   while done < reached.size {
-    invariant 0 <= done <= reached.size
-    invariant is_within(starts, reached) and is_within(reached, shape)
+    // The squares that are done have had all their neighbors added.
     invariant every at in 0..done {
       every other in shape {
         if reached[at].touches(other) { reached.has(other) }
       }
     }
 
+    // The search never leaves an isolated part that it started in.
     invariant every part: [Square] {
       if is_within(starts, part) and is_isolated(part, shape) { is_within(reached, part) }
     }
@@ -73,7 +73,6 @@ fn piece_at(shape: [Square], start: Square) -> List<Square> {
   } by {
     rest = shape.filter(square => not part.has(square))
     prove is_isolated(rest, shape) and is_within([start], rest)
-    prove is_within(piece, rest)
   }
 
   piece
@@ -86,12 +85,7 @@ pub fn pieces(shape: [Square]) -> List<List<Square>> {
   }
 
   var found = List<List<Square>>()
-  for at, square in shape {
-    invariant found.is_empty() == (at == 0)
-    invariant every piece in found {
-      is_isolated(piece, shape) and is_within(shape, piece) == is_one_piece(shape)
-    }
-
+  for square in shape {
     if not found.any(piece => piece.has(square)) { found.push(piece_at(shape, square)) }
   }
 
@@ -153,12 +147,9 @@ pub fn enclosed(shape: [Square]) -> List<Square> {
     rest = gaps.filter(square => not pocket.has(square))
     rest_is_isolated(pocket, shape, gaps)
     prove is_within(edge, rest)
-    prove is_within(open, rest)
     prove every at in pocket { holes.has(at) } by {
       prove frame.has(at) and not shape.has(at)
-      prove gaps.has(at)
       prove not rest.has(at)
-      prove not open.has(at)
     }
   }
 

@@ -16,13 +16,6 @@ proof fn unreached_gaps_are_walled_in(
 
   prove every at in holes { is_hemmed_in(at, holes, shape) } by {
     prove gaps.has(at) and not open.has(at) and frame.surrounds(at)
-    prove every next: Square {
-      if at.touches(next) { holes.has(next) or shape.has(next) }
-    } by {
-      prove frame.has(next) and next.touches(at)
-      prove not open.has(next)
-      prove gaps.has(next) or shape.has(next)
-    }
 
     hemmed_in_by_neighbors(at, holes, shape, frame)
   }
@@ -37,22 +30,18 @@ proof fn hemmed_in_by_neighbors(at: Square, pocket: [Square], shape: [Square], f
   claim is_hemmed_in(at, pocket, shape)
 
   [up, left, right, down] = at.neighbors()
-  prove pocket.has(up) or shape.has(up)
-  prove pocket.has(left) or shape.has(left)
-  prove pocket.has(right) or shape.has(right)
-  prove pocket.has(down) or shape.has(down)
+
+  // These are the squares that `has_at` asks for.
+  prove (pocket.has(up) or shape.has(up))
+    and (pocket.has(left) or shape.has(left))
+    and (pocket.has(right) or shape.has(right))
+    and (pocket.has(down) or shape.has(down))
 }
 
 proof fn rest_is_isolated(pocket: [Square], shape: [Square], gaps: [Square]) {
   require is_walled_in(pocket, shape), every gap in gaps { not shape.has(gap) }
 
   claim is_isolated(gaps.filter(square => not pocket.has(square)), gaps)
-
-  prove every at in pocket {
-    every gap in gaps {
-      if gap.touches(at) { pocket.has(gap) }
-    }
-  }
 }
 
 // In each direction, the shape goes on past the pocket's furthest square.
