@@ -101,6 +101,8 @@ fn Tree.add_children(
 
     (branch, trunk) = if index == children.size - 1 { ("`- ", "   ") } else { ("|- ", "|  ") }
     @lines.push("{indent}{branch}{@entry(state, child)}")
+
+    // allow(may-not-terminate): it goes no deeper than max_generations.
     @add_children(state, child, 1, indent + trunk, generation + 1)
   }
 }

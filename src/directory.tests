@@ -55,3 +55,12 @@ test "browsing reaches each room of any family once" (choices: List<u8>) {
   rooms = with_parents(List.filled_by(choices.size, index => 1 + choices[index] % (index + 3)))
   expect browse(rooms) == List.filled_by(choices.size + 3, index => index + 1)
 }
+
+test "listings stay short when every room is paved" {
+  set_time_limit(120s)
+  children_each = each(1, 100_000)
+  rooms = with_parents(List.filled_by(100_000 - 3, index => 3 + index / children_each))
+  expect all_families(rooms, 1).lines().size == if children_each == 1 { 10 } else { 23 }
+  expect family(rooms, 100_000, 1, 1).lines().size == 2
+  expect list_rooms(rooms, 99_981).ends_with("\n100000 rooms are paved.")
+}
