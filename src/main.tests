@@ -175,8 +175,9 @@ test "a player follows a lizard to its room, and finds it in the family tree" {
 }
 
 test "when two players finish the same lizard at once, one wakes" {
-  with_players("ann bob", () => {
+  with_players("ann", () => {
     finish = nearly_form_lizard("ann")
+    join("bob")
     replies = simulate(only: [], () => tasks.map(["ann", "bob"], player => send(player, finish)))
     expect replies.count(reply => reply.contains("You pushed out")) == 1
     expect send("ann", "rooms").ends_with("\n4 rooms are paved.\n")
