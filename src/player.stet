@@ -73,7 +73,7 @@ fn Player.go(edit self, room: RoomNumber) -> Text {
 fn Player.push(self, label: Str) -> Text {
   room = @badge.room()
   square = view.find(database.state().room(room).tile.squares, label)
-    else return "No square in view has that label. Give its letter and then its number, as in: push q9"
+    else return "No square in view has that label. Give a letter and a number, as in: push q9"
 
   seed = u64(Random.below(Int.max_value()))
   push = database.change(rules.no_caller(), (state, _) => state.push(room, square, seed)) catch e {

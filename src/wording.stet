@@ -9,7 +9,8 @@ import ./view { label }
 
 pub fn room(state: State, number: RoomNumber, style: Style) -> Text {
   shown = state.room(number)
-  "{directory.describe(state, number)}\n{picture.floor(shown.tile, style)}\n{progress(state, shown)}"
+  heading = directory.describe(state, number)
+  "{heading}\n{picture.floor(shown.tile, style)}\n{progress(state, shown)}"
 }
 
 fn progress(state: State, shown: Room) -> Text {
