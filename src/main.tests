@@ -283,3 +283,71 @@ test "a flood of commands is slowed to ten a second, and none is dropped" {
     expect 5_000 <= checkpoint().at - since.at < 5_500
   })
 }
+
+// ## Time limits
+
+const too_slow = "You took too long. Goodbye.\n"
+
+// Expects the connection to end in two minutes, in spite of what happens every 23 seconds.
+fn expect_two_minutes(player: Str, meanwhile: fn()) {
+  for _ in 0..5 {
+    scenarios.wait(23s)
+    meanwhile()
+  }
+
+  expect not write_bytes(player, "", 1s).is_closed()
+  scenarios.wait(5s)
+  reply = write_bytes(player, "", 100ms)
+  expect reply.bytes().utf8_lossy() == too_slow
+  expect reply.is_closed()
+}
+
+test "a visitor has two minutes to give a name, however it trickles in" {
+  with_server(() => {
+    more = each("", "a")
+    _ = receive("new")
+    expect_two_minutes("new", () => { _ = write_bytes("new", more, 100ms) })
+  })
+}
+
+test "a name that's refused earns no more time" {
+  with_players("ann", () => {
+    name = each("", "ann")
+    _ = receive("new")
+    expect_two_minutes("new", () => { expect send("new", name).contains("name") })
+  })
+}
+
+test "a player has two minutes to finish a line, however it trickles in" {
+  with_players("ann", () => {
+    more = each("", "s")
+    _ = write_bytes("ann", "say ", 100ms)
+    expect_two_minutes("ann", () => { _ = write_bytes("ann", more, 100ms) })
+  })
+}
+
+test "hearing news earns no more time to finish a line" {
+  with_players("ann bob", () => {
+    _ = write_bytes("ann", "say ", 100ms)
+    expect_two_minutes("ann", () => {
+      _ = send("bob", "say hi")
+      expect receive("ann") == "bob says: hi\n"
+    })
+
+    expect receive("bob") == "* ann leaves.\n"
+  })
+}
+
+test "a player who is named just in time may then stay silent, and take their time over each line" {
+  with_server(() => {
+    _ = receive("ann")
+    scenarios.wait(118s)
+    join("ann")
+    scenarios.wait(24h)
+    for _ in 0..2 {
+      expect write_bytes("ann", "say ", 100ms).bytes() == ""
+      scenarios.wait(118s)
+      expect send("ann", "hi") == "You say: hi\n"
+    }
+  })
+}

@@ -6,13 +6,14 @@ import server/listener
 import ./player { Player }
 import ./protocol { max_line_size }
 
-// The timeouts are for giving a name, and for finishing a line.
+const patience = 2m  // for giving a name, and for finishing a line
+
 pub const options: listener.Options = listener.Options {
   max_connections: 1_000,
   files_per_connection: 0,
   memory_per_connection: 128 << 10,
-  idle_timeout: 2m,
-  request_read_timeout: 2m,
+  idle_timeout: patience,
+  request_read_timeout: patience,
   shutdown_timeout: 4s,
 }
 
@@ -21,7 +22,8 @@ pub const options: listener.Options = listener.Options {
 const pace: BucketLimit = BucketLimit { n: 10, per: 1s, burst: 100 }
 
 pub fn handle_connection(edit connection: listener.Connection) {
-  var player = admit(edit connection)
+  // The listener's own timeouts start again after each name that's refused.
+  var player = tasks.limit_waits(patience, () => admit(edit connection))
   connection.send("{player.look()}\nThe tile is ##. Try: push q8, color on, help\n")
   connection.idle_timeout = forever  // A player may only watch. TCP keepalive drops a dead one.
   var allowance = Bucket.full(pace, Clock.monotonic())
