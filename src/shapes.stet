@@ -12,7 +12,7 @@ pub spec fn is_isolated(part: [Square], shape: [Square]) -> Bool {
   }
 }
 
-spec fn is_within(part: [Square], whole: [Square]) -> Bool {
+pub spec fn is_within(part: [Square], whole: [Square]) -> Bool {
   every square in part { whole.has(square) }
 }
 
@@ -25,6 +25,31 @@ pub spec fn is_one_piece(shape: [Square]) -> Bool {
   }
 }
 
+// A part that holds together, and touches nothing else in the shape.
+pub spec fn is_piece_of(part: [Square], shape: [Square]) -> Bool {
+  is_within(part, shape) and is_one_piece(part) and is_isolated(part, shape)
+}
+
+// The size of such a list is its area.
+pub spec fn has_no_repeats(squares: [Square]) -> Bool { squares.all_distinct(square => square) }
+
+pub spec fn is_largest_piece(part: [Square], shape: [Square]) -> Bool {
+  is_piece_of(part, shape) and has_no_repeats(part) and every other: [Square] {
+    if is_within(other, shape) and is_one_piece(other) and has_no_repeats(other) {
+      other.size <= part.size
+    }
+  }
+}
+
+// No square is in two of the parts.
+pub spec fn are_apart(parts: [List<Square>]) -> Bool {
+  every later in 0..parts.size {
+    every earlier in 0..later {
+      every square in parts[later] { not parts[earlier].has(square) }
+    }
+  }
+}
+
 // Returns the squares of a shape that can be reached from `starts` without leaving it.
 fn spread(shape: [Square], starts: [Square]) -> List<Square> {
   proved require is_within(starts, shape)
@@ -33,6 +58,8 @@ fn spread(shape: [Square], starts: [Square]) -> List<Square> {
   claim every part: [Square] {
     if is_within(starts, part) and is_isolated(part, shape) { is_within(result, part) }
   }
+
+  claim if has_no_repeats(shape) and has_no_repeats(starts) { has_no_repeats(result) }
 
   var reached = copy starts, done = 0
   while done < reached.size {
@@ -48,6 +75,8 @@ fn spread(shape: [Square], starts: [Square]) -> List<Square> {
       if is_within(starts, part) and is_isolated(part, shape) { is_within(reached, part) }
     }
 
+    invariant if has_no_repeats(shape) and has_no_repeats(starts) { has_no_repeats(reached) }
+
     from = reached[done]
     found = shape.filter(square => from.touches(square) and not reached.has(square))
     reached.append(found)
@@ -60,46 +89,102 @@ fn spread(shape: [Square], starts: [Square]) -> List<Square> {
 fn piece_at(shape: [Square], start: Square) -> List<Square> {
   proved require shape.has(start)
 
-  claim is_isolated(result, shape)
-  claim is_within(shape, result) == is_one_piece(shape)
+  claim result.has(start) and is_piece_of(result, shape)
+  claim if has_no_repeats(shape) { has_no_repeats(result) }
 
   piece = spread(shape, [start])
-
-  // If an isolated part leaves out the start, the whole piece is in the rest of the shape.
-  prove every part: [Square] {
-    if is_isolated(part, shape) and not part.has(start) {
-      every square in piece { not part.has(square) }
-    }
-  } by {
-    rest = shape.filter(square => not part.has(square))
-    prove is_isolated(rest, shape) and is_within([start], rest)
-  }
-
+  proof least_isolated_part_is_one_piece(piece, shape, start)
   piece
 }
 
 pub fn pieces(shape: [Square]) -> List<List<Square>> {
-  claim result.is_empty() == shape.is_empty()
-  claim every piece in result {
-    is_isolated(piece, shape) and is_within(shape, piece) == is_one_piece(shape)
+  claim every piece in result { not piece.is_empty() and is_piece_of(piece, shape) }
+  claim if has_no_repeats(shape) {
+    every piece in result { has_no_repeats(piece) }
+  }
+
+  // Each square is in just one of them.
+  claim are_apart(result)
+  claim every square in shape {
+    any piece in result { piece.has(square) }
   }
 
   var found = List<List<Square>>()
-  for square in shape {
-    if not found.any(piece => piece.has(square)) { found.push(piece_at(shape, square)) }
+  for done, square in shape {
+    invariant every piece in found { not piece.is_empty() and is_piece_of(piece, shape) }
+    invariant are_apart(found)
+    invariant every at in 0..done {
+      any piece in found { piece.has(shape[at]) }
+    }
+
+    if found.any(piece => piece.has(square)) { continue }
+    piece = piece_at(shape, square)
+    prove every earlier in found {
+      every at in piece { not earlier.has(at) }
+    } by {
+      wholly_in_or_out(piece, earlier, shape)
+    }
+
+    found.push(piece)
   }
 
   found
+}
+
+pub fn largest_piece(shape: [Square]) -> List<Square> {
+  claim is_piece_of(result, shape) and result.is_empty() == shape.is_empty()
+  claim if has_no_repeats(shape) { is_largest_piece(result, shape) }
+
+  found = pieces(shape)
+  largest = found.max_by(piece => piece.size) else return []
+  prove every other: [Square] {
+    if is_within(other, shape) and is_one_piece(other) and has_no_repeats(other) {
+      other.size <= largest.size
+    }
+  } by {
+    if other.size > 0 {
+      prove shape.has(other[0])
+      prove every piece in found {
+        if piece.has(other[0]) { other.size <= piece.size }
+      } by {
+        wholly_in_or_out(other, piece, shape)
+        pigeonhole(other, square => square, piece)
+      }
+    }
+  }
+
+  largest
+}
+
+// The marked squares are all of the shape but its largest piece, or but one of the largest in a
+// tie.
+pub spec fn is_cut_off(marked: [Square], shape: [Square]) -> Bool {
+  is_within(marked, shape)
+    and is_largest_piece(shape.filter(square => not marked.has(square)), shape)
 }
 
 // Returns the squares that aren't joined to the shape's largest piece.
 pub fn cut_off(shape: [Square]) -> List<Square> {
   claim result.is_empty() == is_one_piece(shape)
   claim is_within(result, shape) and is_isolated(result, shape)
+  claim if has_no_repeats(shape) { is_cut_off(result, shape) }
 
-  found = pieces(shape)
-  largest = found.max_by(piece => piece.size) else return []
-  shape.filter(square => not largest.has(square))
+  largest = largest_piece(shape)
+  marked = shape.filter(square => not largest.has(square))
+  prove if is_one_piece(shape) and shape.size > 0 {
+    shape.has(largest[0]) and is_within(shape, largest)
+  }
+
+  prove if marked.is_empty() { is_one_piece(shape) } by { order_keeps_one_piece(largest, shape) }
+  prove if has_no_repeats(shape) { is_cut_off(marked, shape) } by {
+    kept = shape.filter(square => not marked.has(square))
+    order_keeps_one_piece(largest, kept)
+    pigeonhole(largest, square => square, kept)
+    prove has_no_repeats(kept)
+    prove is_isolated(kept, shape)
+  }
+
+  marked
 }
 
 spec fn has_at(squares: [Square], x: Int, y: Int) -> Bool {
@@ -124,12 +209,18 @@ pub spec fn has_no_holes(shape: [Square]) -> Bool {
   }
 }
 
+pub spec fn has_every_hole(marked: [Square], shape: [Square]) -> Bool {
+  every pocket: [Square] {
+    if is_walled_in(pocket, shape) { is_within(pocket, marked) }
+  }
+}
+
 // Returns the squares of all the shape's holes.
 pub fn enclosed(shape: [Square]) -> List<Square> {
   require not shape.is_empty()
 
   claim result.is_empty() == has_no_holes(shape)
-  claim is_walled_in(result, shape)
+  claim is_walled_in(result, shape) and has_every_hole(result, shape)
 
   frame = Rectangle.around(shape, 0)
   gaps = gaps_in(frame, shape)

@@ -8,6 +8,8 @@ test "the squares marked ! are cut off, and those marked o are enclosed" {
     "##./..!",
     "##.!!",
     "!.##.!",
+    "!!.###.!!",
+    "##.!!.!!",
     "###/#o#/###",
     "##./#o#/###",
     "#####/#o#o#/#####",

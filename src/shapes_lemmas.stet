@@ -1,5 +1,52 @@
-// The lemmas that show that `enclosed` finds just the holes.
+// The lemmas that show that the searches find just a shape's pieces, and just its holes.
 part of shapes
+
+// ## Pieces
+
+proof fn wholly_in_or_out(piece: [Square], part: [Square], shape: [Square]) {
+  require is_one_piece(piece), is_within(piece, shape), is_isolated(part, shape)
+
+  claim is_within(piece, part) or every square in piece { not part.has(square) }
+
+  prove is_isolated(part, piece)
+}
+
+proof fn order_keeps_one_piece(piece: [Square], reordered: [Square]) {
+  require is_one_piece(piece), is_within(piece, reordered), is_within(reordered, piece)
+
+  claim is_one_piece(reordered)
+
+  prove every part: [Square] {
+    if is_isolated(part, reordered) and any square in reordered { part.has(square) } {
+      is_within(reordered, part)
+    }
+  } by {
+    wholly_in_or_out(piece, part, reordered)
+  }
+}
+
+// If it fell in two, the side that has the start would be a smaller isolated part.
+proof fn least_isolated_part_is_one_piece(least: [Square], shape: [Square], start: Square) {
+  require least.has(start), is_isolated(least, shape)
+  require every part: [Square] {
+    if is_within([start], part) and is_isolated(part, shape) { is_within(least, part) }
+  }
+
+  claim is_one_piece(least)
+
+  prove every part: [Square] {
+    if is_isolated(part, least) and any square in least { part.has(square) } {
+      is_within(least, part)
+    }
+  } by {
+    side = least.filter(square => part.has(square) == part.has(start))
+    prove is_within([start], side)
+    prove is_isolated(side, shape)
+    prove is_within(least, side)
+  }
+}
+
+// ## Holes
 
 proof fn unreached_gaps_are_walled_in(
   shape: [Square],

@@ -2,7 +2,9 @@
 import server/store
 import ./grid { Square }
 import ./pattern { area, Block, carrying_keeps_slot, home_square, one_block_carries, Pattern }
-import ./shapes { has_no_holes, is_isolated, is_one_piece, is_walled_in }
+import ./shapes {
+  has_every_hole, has_no_holes, is_cut_off, is_isolated, is_one_piece, is_walled_in,
+}
 
 // A tile has one square for each slot, which is why its copies always fit together.
 pub type Tile { pub readonly pattern: Pattern, pub readonly squares: List<Square> }
@@ -65,6 +67,11 @@ pub fn Tile.matching(self, square: Square) -> Square {
   @squares[@pattern.slot_of(square)]
 }
 
+// This square was there before and is gone after, and that's true of no other.
+pub spec fn is_only_loss(taken: Square, before: [Square], after: [Square]) -> Bool {
+  before.has(taken) and every square in before { after.has(square) == (square != taken) }
+}
+
 // Returns the tile with a square pushed out. A neighboring copy gives up that square, and so every
 // copy gives up the matching one.
 pub fn Tile.pushed(self, square: Square) -> Tile fails Refusal {
@@ -81,6 +88,16 @@ pub fn Tile.pushed(self, square: Square) -> Tile fails Refusal {
       and is_walled_in(damage.enclosed, swapped)
   }
 
+  claim (fails Refusal.already_in_tile) == @squares.has(square)
+
+  // **The squares at fault.** A refusal names the square that the push would have taken. It marks
+  // all but the largest piece, and every hole.
+  claim if fails Refusal.would_break(damage) {
+    is_only_loss(damage.taken, @squares, damage.shape)
+      and is_cut_off(damage.cut_off, swapped)
+      and has_every_hole(damage.enclosed, swapped)
+  }
+
   // **One for one.** The tile gains that square, and loses only the matching one.
   claim if succeeds {
     every at: Square {
@@ -92,6 +109,7 @@ pub fn Tile.pushed(self, square: Square) -> Tile fails Refusal {
 
   var squares = copy @squares
   squares[@pattern.slot_of(square)] = square
+  prove shapes.has_no_repeats(squares)
   (cut_off, enclosed) = (shapes.cut_off(squares), shapes.enclosed(squares))
   if not cut_off.is_empty() or not enclosed.is_empty() {
     fail Refusal.would_break(Damage { taken: @matching(square), shape: squares, cut_off, enclosed })
