@@ -10,6 +10,10 @@ pub fn Square.neighbors(self) -> [Square; 4] {
 }
 
 pub fn Square.touches(self, other: Square) -> Bool {
+  claim result
+    == ((@x == other.x and (@y == other.y - 1 or @y == other.y + 1))
+      or (@y == other.y and (@x == other.x - 1 or @x == other.x + 1)))
+
   (i128(@x) - other.x).abs() + (i128(@y) - other.y).abs() == 1
 }
 

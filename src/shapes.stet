@@ -187,7 +187,7 @@ pub fn cut_off(shape: [Square]) -> List<Square> {
   marked
 }
 
-spec fn has_at(squares: [Square], x: Int, y: Int) -> Bool {
+pub spec fn has_at(squares: [Square], x: Int, y: Int) -> Bool {
   any square in squares { square.x == x and square.y == y }
 }
 

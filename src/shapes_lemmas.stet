@@ -3,7 +3,7 @@ part of shapes
 
 // ## Pieces
 
-proof fn wholly_in_or_out(piece: [Square], part: [Square], shape: [Square]) {
+pub proof fn wholly_in_or_out(piece: [Square], part: [Square], shape: [Square]) {
   require is_one_piece(piece), is_within(piece, shape), is_isolated(part, shape)
 
   claim is_within(piece, part) or every square in piece { not part.has(square) }
