@@ -92,7 +92,7 @@ proof fn rest_is_isolated(pocket: [Square], shape: [Square], gaps: [Square]) {
 }
 
 // In each direction, the shape goes on past the pocket's furthest square.
-proof fn pocket_is_surrounded(pocket: [Square], shape: [Square], frame: Rectangle) {
+pub proof fn pocket_is_surrounded(pocket: [Square], shape: [Square], frame: Rectangle) {
   require is_walled_in(pocket, shape), every square in shape { frame.has(square) }
 
   claim every at in pocket { frame.surrounds(at) }

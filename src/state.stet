@@ -42,10 +42,20 @@ pub const database = saved_state.Database<State>.new()
 
 pub fn State.new() -> State { State {} }
 
+// Every floor's tile is one piece with no holes.
+spec fn State.is_whole(self) -> Bool {
+  every number: RoomNumber {
+    if @rooms.row(number) is some(room) { room.tile.is_whole() }
+  }
+}
+
+pub proof fn new_state_is_whole() { claim State().is_whole() }
+
 pub State is saved_state.Stored {
   fn rules(before: State, after: State, edit tx: saved_state.Tx) {
     is_kept = after.rooms.all_changes(before.rooms, (_, _, room) => room is not none)
-    tx.guard_rule("a floor is never lost", is_kept)
+    keeps_floors = tx.keeps_rule("a floor is never lost", is_kept)
+    proved require keeps_floors
 
     is_in_family = after.rooms.all_changes(before.rooms, (_, old_room, new_room) => {
       room = new_room else return true
@@ -57,10 +67,15 @@ pub State is saved_state.Stored {
       before.rooms.get(origin.parent) is some(parent) and parent.tile.pattern == room.tile.pattern
     })
 
-    tx.guard_rule(
+    keeps_family = tx.keeps_rule(
       "a floor descends from an older one, and keeps its place in the family",
       is_in_family,
     )
+    proved require keeps_family
+
+    if not tx.skips_proof {
+      proved require if before.is_whole() { after.is_whole() }
+    }
   }
 }
 

@@ -1,7 +1,7 @@
 // The shape that a floor is paved with.
 import server/store
-import ./grid { Square }
-import ./pattern { area, Block, carrying_keeps_slot, home_square, one_block_carries, Pattern }
+import ./grid { Rectangle, Square }
+import ./pattern { area, Block, carrying_keeps_slot, home_square, one_block_carries, Pattern, side }
 import ./shapes {
   has_every_hole, has_no_holes, is_cut_off, is_isolated, is_one_piece, is_walled_in,
 }
@@ -13,9 +13,17 @@ pub type Tile { pub readonly pattern: Pattern, pub readonly squares: List<Square
 
 pub Tile is store.Row
 
+// This is true of every tile that's made or saved. As a claim on the type, it would have to be
+// tested for each floor whenever the server starts.
+pub spec fn Tile.is_whole(self) -> Bool { is_one_piece(@squares) and has_no_holes(@squares) }
+
 // The plain square that a founding hall starts with.
 pub fn Tile.new(pattern: Pattern) -> Tile {
-  Tile { pattern, squares: List.filled_by(area, slot => home_square(slot)) }
+  claim result.is_whole() and result.pattern == pattern
+
+  squares = List.filled_by(area, slot => home_square(slot))
+  proof home_block_is_whole(squares)
+  Tile { pattern, squares }
 }
 
 // Whether the copy for `block` lies on this square of the floor.
@@ -79,7 +87,10 @@ pub fn Tile.pushed(self, square: Square) -> Tile fails Refusal {
 
   // **Refusals.** A new square is refused exactly when it would split the tile or enclose a hole.
   claim succeeds == (not @squares.has(square) and is_one_piece(swapped) and has_no_holes(swapped))
-  claim if succeeds { result.squares == swapped and result.pattern == @pattern }
+  claim if succeeds {
+    result.squares == swapped and result.pattern == @pattern and result.is_whole()
+  }
+
   claim if fails Refusal.would_break(damage) {
     damage.shape == swapped
       and damage.cut_off.is_empty() == is_one_piece(swapped)
@@ -133,4 +144,34 @@ pub proof fn push_takes_from_neighbor(tile: Tile, square: Square) {
 // **Area.** Every tile has the same number of squares, and none is counted twice.
 pub proof fn area_never_changes(tile: Tile) {
   claim tile.squares.size == 36 and tile.squares.all_distinct(square => square)
+}
+
+proof fn home_block_is_whole(squares: [Square]) {
+  require squares.size == area, every slot, square in squares { square == home_square(slot) }
+
+  claim is_one_piece(squares) and has_no_holes(squares)
+
+  // Each square but the first touches an earlier one.
+  prove every part: [Square] {
+    if is_isolated(part, squares) {
+      every slot in 0..area { part.has(squares[slot]) == part.has(squares[0]) }
+    }
+  } by {
+    prove every slot in 0..area { part.has(squares[slot]) == part.has(squares[0]) } by {
+      if slot > 0 {
+        earlier = squares[if slot < side { slot - 1 } else { slot - side }]
+        prove earlier.touches(squares[slot]) and squares[slot].touches(earlier)
+        prove part.has(earlier) == part.has(squares[slot])
+      }
+    }
+  }
+
+  // A hole would be inside the block, which is full.
+  block = Rectangle { left: 0, top: 0, right: side - 1, bottom: side - 1 }
+  prove every pocket: [Square] {
+    if is_walled_in(pocket, squares) { pocket.is_empty() }
+  } by {
+    shapes.pocket_is_surrounded(pocket, squares, block)
+    if pocket.size > 0 { prove squares[pocket[0].y * side + pocket[0].x] == pocket[0] }
+  }
 }
