@@ -1,11 +1,11 @@
 // The saved rooms, and the rules that every change to them has to follow.
 import server/saved_state
 import server/store
-import ./anatomy
+import ./anatomy { is_well_formed }
 import ./grid { Square }
 import ./lizard
 import ./pattern { Pattern }
-import ./tile { Tile }
+import ./tile { is_only_loss, Tile }
 
 pub const max_rooms = 100_000
 
@@ -49,7 +49,39 @@ spec fn State.is_whole(self) -> Bool {
   }
 }
 
-pub proof fn new_state_is_whole() { claim State().is_whole() }
+// The paved rooms are numbered from 1, and none is skipped.
+spec fn State.is_in_order(self) -> Bool {
+  every number: RoomNumber {
+    (@rooms.row(number) is not none) == (number <= @rooms.size())
+  }
+}
+
+// Whether this room was paved by a lizard with this outline.
+spec fn State.came_from(self, number: RoomNumber, outline: Str) -> Bool {
+  @rooms.row(number) is some(room) and room.origin is some(origin) and origin.outline == outline
+}
+
+spec fn State.has_woken(self, outline: Str) -> Bool {
+  any number: RoomNumber { @came_from(number, outline) }
+}
+
+// No outline has woken twice.
+spec fn State.has_no_twins(self) -> Bool {
+  every number: RoomNumber {
+    every other: RoomNumber {
+      if @rooms.row(number) is some(room)
+          and room.origin is some(origin)
+          and @came_from(other, origin.outline) {
+        other == number
+      }
+    }
+  }
+}
+
+// These are true at first, and `rules` has every change keep them true.
+pub proof fn new_state_is_valid() {
+  claim State().is_whole() and State().is_in_order() and State().has_no_twins()
+}
 
 pub State is saved_state.Stored {
   fn rules(before: State, after: State, edit tx: saved_state.Tx) {
@@ -75,12 +107,16 @@ pub State is saved_state.Stored {
 
     if not tx.skips_proof {
       proved require if before.is_whole() { after.is_whole() }
+      proved require if before.is_in_order() { after.is_in_order() }
+      proved require if before.has_no_twins() { after.has_no_twins() }
     }
   }
 }
 
 // For a room that's known to be paved.
 pub fn State.room(self, number: RoomNumber) -> Room {
+  claim @rooms.row(number) == result
+
   @rooms.get(number) else panic("a floor is never lost")
 }
 
@@ -94,6 +130,18 @@ pub fn State.pave_halls(edit self) {
 pub type Readiness = unformed | resting | twin_of(RoomNumber) | no_empty_room | ready
 
 pub fn State.readiness(self, room: Room) -> Readiness {
+  spec is_formed = is_well_formed(room.tile.squares)
+  spec is_alert = is_formed and not room.is_resting
+
+  claim match result {
+    :unformed => not is_formed
+    :resting => is_formed and room.is_resting
+    :twin_of(twin) => is_alert and @came_from(twin, lizard.outline(room.tile))
+    :no_empty_room =>
+      is_alert and not @has_woken(lizard.outline(room.tile)) and @rooms.size() >= 100_000
+    :ready => is_alert and not @has_woken(lizard.outline(room.tile)) and @rooms.size() < 100_000
+  }
+
   if not anatomy.of(room.tile.squares).is_lizard() { return :unformed }
   if room.is_resting { return :resting }
   if @rooms.find(it => it.outline, lizard.outline(room.tile)) is some((twin, _)) {
@@ -108,17 +156,44 @@ pub data Push { added: Square, taken: Square, colony: RoomNumber? }
 
 // `seed` chooses the variant, if a lizard wakes.
 pub fn State.push(edit self, number: RoomNumber, square: Square, seed: u64) -> Push {
+  spec was = (old self).room(number)
+
+  // **Pushing.** A room accepts just the pushes that its tile does, and passes on the same refusal.
+  claim succeeds == (was.tile.pushed(square) succeeds)
+  claim if was.tile.pushed(square) fails refusal { fails refusal }
   claim if fails { identical(self, old self) }
+  claim if succeeds { @room(number).tile == was.tile.pushed(square) }
   claim if succeeds {
-    @room(number).tile == (old self).room(number).tile.pushed(square)
+    result.added == square
+      and is_only_loss(result.taken, was.tile.squares, @room(number).tile.squares)
   }
 
-  // **Waking.** Only a well-formed shape wakes, and its lizard takes a room that was empty.
+  // **Waking.** A lizard wakes exactly when the shape is well-formed and has never woken, the floor
+  // isn't resting, and a room is empty.
+  claim if succeeds {
+    (result.colony is not none)
+      == (is_well_formed(@room(number).tile.squares)
+        and not was.is_resting
+        and not (old self).has_woken(lizard.outline(@room(number).tile))
+        and (old @rooms).size() < 100_000)
+  }
+
+  // **Colonizing.** It takes the first empty room, and paves it with a variant that's free to wake.
   claim if succeeds and result.colony is some(colony) {
-    anatomy.of(@room(number).tile.squares).is_lizard()
+    colony == (old @rooms).size() + 1
       and not (old @rooms).has(colony)
       and @rooms.has(colony)
       and @room(colony).origin?.parent == number
+      and @came_from(colony, lizard.outline(@room(number).tile))
+      and @room(colony).tile == lizard.variant(@room(number).tile, seed)
+      and not @room(colony).is_resting
+  }
+
+  // **Resting.** A floor rests from when its lizard leaves until its shape is unmade.
+  claim if succeeds {
+    @room(number).is_resting
+      == (result.colony is not none
+        or (was.is_resting and is_well_formed(@room(number).tile.squares)))
   }
 
   // No other room is paved, lost or changed.
