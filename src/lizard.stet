@@ -1,27 +1,28 @@
 // What makes one lizard the same as another, and how a lizard changes on its way to a new room.
 import random
 import ./anatomy
-import ./grid { Rectangle }
+import ./grid { Rectangle, Square }
 import ./pattern { turned }
 import ./tile { Tile }
 
 const squares_moved = 3
 
-// Two tiles have the same outline if one can be slid or turned onto the other.
-pub fn outline(tile: Tile) -> Text {
-  drawings = List.filled_by(4, turns => {
-    shape = tile.squares.map(square => turned(square, turns))
-    frame = Rectangle.around(shape, 0)
-    var drawing = ""
-    for square in frame.squares() {
-      drawing.push(if shape.has(square) { '#' } else { '.' })
-      if square.x == frame.right { drawing.push('/') }
-    }
-
-    drawing
-  })
-
+// Two shapes have the same outline if one can be slid or turned onto the other. Outlines are saved,
+// so a change to how they're written would let every old lizard wake again.
+pub fn outline(shape: [Square]) -> Text {
+  drawings = List.filled_by(4, turns => draw(shape.map(square => turned(square, turns))))
   drawings.min() else panic("there are four drawings")
+}
+
+fn draw(shape: [Square]) -> Text {
+  frame = Rectangle.around(shape, 0)
+  var drawing = ""
+  for square in frame.squares() {
+    drawing.push(if shape.has(square) { '#' } else { '.' })
+    if square.x == frame.right { drawing.push('/') }
+  }
+
+  drawing
 }
 
 spec fn count_new(tile: Tile, parent: Tile) -> Int {

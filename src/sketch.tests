@@ -44,3 +44,18 @@ pub table pushes_to_lizard(pattern: Pattern) -> Str {
   :half_turn    => "m6 m5 q11 o6 q9 l13 j10 j8 i8"
   :quarter_turn => "o6 o5 o4 m6 m5 m4 j8"
 }
+
+// Tries each way of turning one shape and sliding it onto the other.
+pub fn is_same_shape(shape: [Square], other: [Square]) -> Bool {
+  if shape.size != other.size { return false }
+  var spun = copy shape
+  for _ in 0..4 {
+    spun = spun.map(at => Square { x: -at.y, y: at.x })
+    for target in other {
+      (across, down) = (target.x - spun[0].x, target.y - spun[0].y)
+      if spun.all(at => other.has(Square { x: at.x + across, y: at.y + down })) { return true }
+    }
+  }
+
+  false
+}

@@ -136,15 +136,16 @@ pub fn State.readiness(self, room: Room) -> Readiness {
   claim match result {
     :unformed => not is_formed
     :resting => is_formed and room.is_resting
-    :twin_of(twin) => is_alert and @came_from(twin, lizard.outline(room.tile))
+    :twin_of(twin) => is_alert and @came_from(twin, lizard.outline(room.tile.squares))
     :no_empty_room =>
-      is_alert and not @has_woken(lizard.outline(room.tile)) and @rooms.size() >= 100_000
-    :ready => is_alert and not @has_woken(lizard.outline(room.tile)) and @rooms.size() < 100_000
+      is_alert and not @has_woken(lizard.outline(room.tile.squares)) and @rooms.size() >= 100_000
+    :ready =>
+      is_alert and not @has_woken(lizard.outline(room.tile.squares)) and @rooms.size() < 100_000
   }
 
   if not anatomy.of(room.tile.squares).is_lizard() { return :unformed }
   if room.is_resting { return :resting }
-  if @rooms.find(it => it.outline, lizard.outline(room.tile)) is some((twin, _)) {
+  if @rooms.find(it => it.outline, lizard.outline(room.tile.squares)) is some((twin, _)) {
     return :twin_of(twin)
   }
 
@@ -174,7 +175,7 @@ pub fn State.push(edit self, number: RoomNumber, square: Square, seed: u64) -> P
     (result.colony is not none)
       == (is_well_formed(@room(number).tile.squares)
         and not was.is_resting
-        and not (old self).has_woken(lizard.outline(@room(number).tile))
+        and not (old self).has_woken(lizard.outline(@room(number).tile.squares))
         and (old @rooms).size() < 100_000)
   }
 
@@ -184,7 +185,7 @@ pub fn State.push(edit self, number: RoomNumber, square: Square, seed: u64) -> P
       and not (old @rooms).has(colony)
       and @rooms.has(colony)
       and @room(colony).origin?.parent == number
-      and @came_from(colony, lizard.outline(@room(number).tile))
+      and @came_from(colony, lizard.outline(@room(number).tile.squares))
       and @room(colony).tile == lizard.variant(@room(number).tile, seed)
       and not @room(colony).is_resting
   }
@@ -221,7 +222,7 @@ pub fn State.push(edit self, number: RoomNumber, square: Square, seed: u64) -> P
 
 fn State.colonize(edit self, parent: RoomNumber, tile: Tile, seed: u64) -> RoomNumber {
   empty_room = @rooms.size() + 1
-  origin = Origin { parent, outline: lizard.outline(tile) }
+  origin = Origin { parent, outline: lizard.outline(tile.squares) }
   @rooms.insert(empty_room, Room { tile: lizard.variant(tile, seed), origin })
   empty_room
 }
