@@ -34,10 +34,19 @@ pub fn Rectangle.around(squares: [Square], margin: Size) -> Rectangle {
   require not squares.is_empty()
 
   claim every square in squares { result.has(square) }
+  claim any square in squares { result.left == square.x - margin }
+  claim any square in squares { result.top == square.y - margin }
+  claim any square in squares { result.right == square.x + margin }
+  claim any square in squares { result.bottom == square.y + margin }
 
   Square { x, y } = squares[0]
-  var left = x, top = y, right = x, bottom = y
+  var left = x - margin, top = y - margin, right = x + margin, bottom = y + margin
   for square in squares {
+    invariant any at in squares { left == at.x - margin }
+    invariant any at in squares { top == at.y - margin }
+    invariant any at in squares { right == at.x + margin }
+    invariant any at in squares { bottom == at.y + margin }
+
     left = min(left, square.x - margin)
     top = min(top, square.y - margin)
     right = max(right, square.x + margin)
