@@ -1,5 +1,6 @@
 import ./pattern { Pattern }
 import ./sketch { after_pushes, is_same_shape, marked, pushes_to_lizard, wandered }
+import ./tile { is_sound }
 
 fn outline_after(labels: Str) -> Text { outline(after_pushes(:slide, labels).squares) }
 
@@ -80,4 +81,65 @@ test "a variant differs from its parent by three squares, and lacks one limb" (
 test "one parent can have many different variants" {
   parent = after_pushes(:slide, pushes_to_lizard(:slide))
   expect Set.of(List.filled_by(20, seed => outline(variant(parent, u64(seed)).squares))).size >= 15
+}
+
+// ## Later generations
+
+// How many limbs, and squares of body, a tile has yet to grow.
+fn shortfall(tile: Tile) -> Int {
+  found = anatomy.of(tile.squares)
+  max(12 - found.body.size, 0) + max(5 - found.limbs.size, 0)
+}
+
+// Plays as visitors might, by keeping each random push that does no harm, until there's a lizard.
+fn finished(start: Tile, edit rng: random.Rng) -> Tile {
+  var tile = copy start
+  while shortfall(tile) > 0 {
+    square = rng.choice(tile.border()) else panic("a tile has a border")
+    next = tile.pushed(square) catch _ { continue }
+    if shortfall(next) <= shortfall(tile) or rng.below(30) == 0 { tile = next }
+  }
+
+  tile
+}
+
+fn lacks_one_limb(tile: Tile) -> Bool {
+  found = anatomy.of(tile.squares)
+  found.body.size >= 12 and found.limbs.size == 4
+}
+
+// Whether the child is a push past a tile from which no move of a parent's square meets the aim.
+fn had_no_choice(child: Tile, parent: Tile) -> Bool {
+  parent.squares.any(lost => {
+    before = child.pushed(lost) catch _ { return false }
+    before.border().all(square => {
+      other = before.pushed(square) catch _ { return true }
+      not (parent.squares.has(before.matching(square)) and lacks_one_limb(other))
+    })
+  })
+}
+
+// With sliding and the first seed, one variant has no choice, and lacks two limbs.
+test "for ten generations, each variant moves three squares, and lacks one limb if it can" {
+  set_time_limit(120s)
+  var child = Tile(each(Pattern.all)), rng = random.new(each(1, 2))
+  for _ in 0..10 {
+    parent = finished(child, edit rng)
+    child = variant(parent, u64(rng.below(1_000_000)))
+    expect is_sound(Set.of(child.squares))
+    expect child.squares.count(square => not parent.squares.has(square)) == 3
+    expect not anatomy.of(child.squares).is_lizard()
+    expect lacks_one_limb(child) or had_no_choice(child, parent)
+  }
+}
+
+test "a variant of any tile is sound, and differs by one to three squares" (
+  pattern: Pattern,
+  seed: u16,
+  pushes: u8,
+) {
+  parent = wandered(pattern, seed, pushes)
+  child = variant(parent, seed)
+  expect is_sound(Set.of(child.squares))
+  expect 1 <= child.squares.count(square => not parent.squares.has(square)) <= 3
 }

@@ -91,7 +91,7 @@ test "a square that the tile already has is refused" {
 
 // Judges a shape by other means. One piece has no holes if its squares, less the sides that they
 // share, plus the corners that four of them share, come to one. That's Euler's formula.
-fn is_sound(shape: Set<Square>) -> Bool {
+pub fn is_sound(shape: Set<Square>) -> Bool {
   reached = graph.reachable([shape.key_at(0)], at => {
     [(0, 1), (1, 0), (0, -1), (-1, 0)]
       .map(((x, y)) => Square { x: at.x + x, y: at.y + y })
