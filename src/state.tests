@@ -1,4 +1,5 @@
-import ./sketch { named, pushes_to_lizard }
+import random
+import ./sketch { after_pushes, is_same_shape, named, pushes_to_lizard }
 
 fn halls() -> State {
   var state = State()
@@ -36,7 +37,7 @@ test "the push that completes a lizard sends one to an empty room, and leaves th
   expect state.play(hall, most) == []
   expect state.play(hall, last else "") == [4]
   expect state.rooms.size() == 4
-  expect state.room(hall).tile == sketch.after_pushes(pattern, pushes_to_lizard(pattern))
+  expect state.room(hall).tile == after_pushes(pattern, pushes_to_lizard(pattern))
   expect state.room(4).origin?.parent == hall
   expect state.room(4).tile == lizard.variant(state.room(hall).tile, 1)
 }
@@ -49,6 +50,46 @@ test "a floor rests until its lizard is unmade, and then only a new shape wakes"
   expect state.play(1, "o11 o5") == []
   expect state.readiness(state.room(1)) == :twin_of(4)
   expect state.play(1, "q5") == [5]
+}
+
+test "a variant that's pushed back into its parent's shape doesn't wake" {
+  var state = halls()
+  hall = each(1..=3)
+  expect state.play(hall, pushes_to_lizard(state.room(hall).tile.pattern)) == [4]
+  parent = state.room(hall).tile
+  for _ in 0..3 {
+    for square in parent.squares {
+      _ = state.push(4, square, 1) catch _ { continue }
+    }
+  }
+
+  expect state.room(4).tile == parent
+  expect state.rooms.size() == 4
+  expect state.readiness(state.room(4)) == :twin_of(4)
+}
+
+// A few toes go in and out at random, so that the same shapes come round again and again.
+test "lizards wake just when a plain list of the shapes that have woken says so" (seed: u64) {
+  var state = halls(), rng = random.new(seed)
+  expect state.play(1, pushes_to_lizard(:slide)) == [4]
+  var woken: List<List<Square>> = [state.room(1).tile.squares], is_resting = true
+  toes = ["o5", "o11", "q5", "k11", "s8", "m8", "n5", "n11"]
+  for _ in 0..100 {
+    square = named(state.room(1).tile, toes[rng.below(toes.size)])
+    push = state.push(1, square, seed) catch _ { continue }
+    shape = state.room(1).tile.squares
+    is_lizard = anatomy.of(shape).is_lizard()
+    if not is_lizard { is_resting = false }
+    if is_lizard and not is_resting and not woken.any(other => is_same_shape(shape, other)) {
+      woken.push(shape)
+      is_resting = true
+      expect push.colony == 3 + woken.size
+    } else {
+      expect push.colony is none
+    }
+
+    expect state.rooms.size() == 3 + woken.size
+  }
 }
 
 test "the last empty room is taken, and after that a push works but wakes nothing" {
