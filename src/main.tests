@@ -174,6 +174,23 @@ test "a player follows a lizard to its room, and finds it in the family tree" {
   })
 }
 
+test "a player is told why a floor rests or is a twin's, even after a power failure" {
+  with_players("ann", () => {
+    finish = nearly_form_lizard("ann")
+    _ = send("ann", finish)
+    power_loss()
+    start([])
+    join("bob")
+    expect send("bob", "look")
+      .ends_with("\nThis floor's lizard has left. To wake another, unmake it and form a new one.\n")
+    expect send("bob", "push o11").ends_with(" Limbs @@: 4 (needs 5).\n")
+    expect send("bob", finish)
+      .ends_with("\nThis very lizard woke once before, and went to room 4. Vary it.\n")
+    expect send("bob", "rooms").ends_with("\n4 rooms are paved.\n")
+    expect send("bob", "push q5").ends_with("Follow it: go 5\n")
+  })
+}
+
 test "when two players finish the same lizard at once, one wakes" {
   with_players("ann", () => {
     finish = nearly_form_lizard("ann")

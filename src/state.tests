@@ -1,5 +1,6 @@
 import random
 import ./sketch { after_pushes, is_same_shape, named, pushes_to_lizard }
+import ./wording
 
 fn halls() -> State {
   var state = State()
@@ -27,6 +28,11 @@ fn State.play(edit self, number: RoomNumber, labels: Str) -> List<RoomNumber> {
   }
 
   colonies
+}
+
+// What a player reads below the picture of a floor.
+fn State.caption(self, number: RoomNumber) -> Text {
+  wording.room(self, number, :plain).cut_last('\n').1 else panic("a room has several lines")
 }
 
 test "the push that completes a lizard sends one to an empty room, and leaves the floor paved" {
@@ -98,6 +104,21 @@ test "the last empty room is taken, and after that a push works but wakes nothin
   expect state.play(1, pushes_to_lizard(:slide)) == [100_000]
   expect state.play(2, pushes_to_lizard(:half_turn)) == []
   expect state.readiness(state.room(2)) == :no_empty_room
+  expect state.caption(2) == "This lizard sleeps on, because there's no empty room left."
+}
+
+test "a variant that's born well-formed stirs, and wakes at a push that keeps it so" {
+  var state = halls()
+  tile = after_pushes(:slide, pushes_to_lizard(:slide))
+  state.rooms.insert(4, Room { ..child_of(1, :slide), tile })
+  expect state.caption(4)
+    == "This lizard is stirring. A push that keeps it well-formed may wake it."
+
+  var spoiled = copy state
+  expect spoiled.play(4, "o11") == []
+  expect spoiled.caption(4) == "Body: 22 squares (needs 12). Limbs @@: 4 (needs 5)."
+  expect state.play(4, "q5") == [5]
+  expect state.room(5).origin?.parent == 4
 }
 
 // Whether the rules allow this edit, once room 4 has descended from room 1.
