@@ -83,6 +83,17 @@ pub proof fn new_state_is_valid() {
   claim State().is_whole() and State().is_in_order() and State().has_no_twins()
 }
 
+// Apart from the founding halls, a change paves at most one room, and only from a well-formed
+// floor.
+spec fn grows_by_one_lizard(before: State, after: State) -> Bool {
+  (before.rooms.size() == 0 or after.rooms.size() <= before.rooms.size() + 1)
+    and every number: RoomNumber {
+      if before.rooms.row(number) is none and after.rooms.row(number)?.origin is some(origin) {
+        after.rooms.row(origin.parent) is some(parent) and is_well_formed(parent.tile.squares)
+      }
+    }
+}
+
 pub State is saved_state.Stored {
   fn rules(before: State, after: State, edit tx: saved_state.Tx) {
     is_kept = after.rooms.all_changes(before.rooms, (_, _, room) => room is not none)
@@ -109,6 +120,7 @@ pub State is saved_state.Stored {
       proved require if before.is_whole() { after.is_whole() }
       proved require if before.is_in_order() { after.is_in_order() }
       proved require if before.has_no_twins() { after.has_no_twins() }
+      proved require grows_by_one_lizard(before, after)
     }
   }
 }
