@@ -261,6 +261,24 @@ test "speech and pushes reach the room, and a waking reaches everyone" {
   })
 }
 
+test "help, a blank line and a walk to one's own room disturb nobody" {
+  with_players("ann bob", () => {
+    expect send("ann", "help").contains("a body of 12 squares, at least two thick, and\n5 limbs")
+    expect send("ann", " ") == ""
+    expect send("ann", "go 1").starts_with("Room 1")
+    expect receive("bob") == ""
+  })
+}
+
+test "a player who watches again sees the floor redrawn" {
+  with_players("ann bob", () => {
+    expect send("bob", "watch off") == "The floor won't be redrawn when others push.\n"
+    expect send("bob", "watch on") == "The floor will be redrawn when others push.\n"
+    _ = send("ann", "push q9")
+    expect receive("bob").ends_with(send("ann", "look"))
+  })
+}
+
 test "a player who stops reading holds nobody up, and is told that they missed news" {
   with_players("ann bob", () => {
     speech = "s".repeat(1_000)
