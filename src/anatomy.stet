@@ -110,7 +110,6 @@ fn limbs_among(narrow: [Square], shape: [Square]) -> List<List<Square>> {
       any part in limbs { is_within(limb, part) }
     }
   } by {
-    prove narrow.has(limb[0])
     prove every piece in pieces {
       if piece.has(limb[0]) { is_within(limb, piece) and limbs.has(piece) }
     } by {

@@ -7,7 +7,6 @@ proof fn counts_decide(shape: [Square], body: [Square], limbs: [List<Square>]) {
 
   claim is_well_formed(shape) == (body.size >= 12 and limbs.size >= 5)
 
-  prove is_full_body(body, shape) == (body.size >= 12)
   prove every others: [List<Square>] {
     if are_limbs(others, shape) { others.size <= limbs.size }
   } by {
@@ -31,8 +30,6 @@ proof fn no_more_limbs(shape: [Square], limbs: [List<Square>], others: [List<Squ
       and is_within(other, limbs[place_of(other, limbs)])
       and is_within(limbs[place_of(other, limbs)], other)
   } by {
-    prove is_limb(other, shape)
-    prove any listed in limbs { is_within(other, listed) }
     listed = limbs[place_of(other, limbs)]
     prove listed.has(other[0])
     shapes.wholly_in_or_out(listed, other, narrow_part(shape))

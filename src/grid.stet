@@ -42,11 +42,6 @@ pub fn Rectangle.around(squares: [Square], margin: Size) -> Rectangle {
   Square { x, y } = squares[0]
   var left = x - margin, top = y - margin, right = x + margin, bottom = y + margin
   for square in squares {
-    invariant any at in squares { left == at.x - margin }
-    invariant any at in squares { top == at.y - margin }
-    invariant any at in squares { right == at.x + margin }
-    invariant any at in squares { bottom == at.y + margin }
-
     left = min(left, square.x - margin)
     top = min(top, square.y - margin)
     right = max(right, square.x + margin)

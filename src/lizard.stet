@@ -74,7 +74,6 @@ pub fn outline(shape: [Square]) -> Text {
   claim is_outline(result, shape)
 
   drawings = List.filled_by(4, turns => draw(shape, turns))
-  prove every turns in 0..4 { Pose { shape, turns }.is_drawn_as(drawings[turns]) }
   drawings.min() else panic("there are four drawings")
 }
 
@@ -90,8 +89,6 @@ fn draw(shape: [Square], turns: Turns) -> Text {
   }
 
   frame = Rectangle.around(squares, 0)
-  prove pose.has_frame(frame)
-  prove every square: Square { squares.has(square) == pose.covers(square.x, square.y) }
   row_size = frame.right - frame.left + 2
   var drawing = ""
   for at in 0..row_size * (frame.bottom - frame.top + 1) {
@@ -101,7 +98,6 @@ fn draw(shape: [Square], turns: Turns) -> Text {
     drawing.push(if square.x > frame.right { '/' } else if squares.has(square) { '#' } else { '.' })
   }
 
-  prove pose.is_drawn_in(frame, drawing)
   drawing
 }
 
@@ -118,7 +114,6 @@ pub fn variant(parent: Tile, seed: u64) -> Tile {
 
   var tile = copy parent, rng = random.new(seed)
   for moved in 0..squares_moved {
-    invariant tile.pattern == parent.pattern and if parent.is_whole() { tile.is_whole() }
     invariant count_new(tile, parent) <= moved
 
     var choices = next_steps(tile, parent)

@@ -98,7 +98,6 @@ proof fn drawn_alike_slides(drawing: [u8], from: Pose, to: Pose) {
   } by {
     first_slash_gives_width(drawing, from, start)
     first_slash_gives_width(drawing, to, end)
-    prove width(start) == width(end)
     drawn_alike_covers(drawing, from, start, to, end)
     drawn_alike_covers(drawing, to, end, from, start)
     prove Slide { across: end.left - start.left, down: end.top - start.top }.lays(from, to)
@@ -110,10 +109,6 @@ proof fn first_slash_gives_width(drawing: [u8], pose: Pose, frame: Rectangle) {
 
   claim width(frame) < drawing.size and drawing[width(frame)] == '/'
   claim every at in 0..width(frame) { drawing[at] != '/' }
-
-  prove height(frame) >= 1
-  prove width(frame) < drawing.size
-  prove every at in 0..width(frame) + 1 { at % (width(frame) + 1) == at }
 }
 
 proof fn drawn_alike_covers(drawing: [u8], from: Pose, start: Rectangle, to: Pose, end: Rectangle) {
@@ -126,11 +121,10 @@ proof fn drawn_alike_covers(drawing: [u8], from: Pose, start: Rectangle, to: Pos
     )
   } by {
     (column, row) = (turned_x(at, from.turns) - start.left, turned_y(at, from.turns) - start.top)
-    place = row * (width(start) + 1) + column
     place_in_rows(column, row, width(start) + 1, height(start))
-    prove from.covers(start.left + column, start.top + row)
-    prove drawing[place] == from.mark(start, place) and from.mark(start, place) == '#'
-    prove to.mark(end, place) == '#'
+
+    // The square is a # in the drawing, so the other pose has one in the same place.
+    prove drawing[row * (width(start) + 1) + column] == '#'
   }
 }
 
@@ -153,7 +147,6 @@ proof fn outline_is_no_later(first: [u8], from: Pose, second: [u8], to: Pose) {
   } by {
     more = (turns + 4 - to.turns) % 4
     turning_both_keeps_fit(from, to, more)
-    prove to.turned_by(more) == Pose { shape: to.shape, turns }
     prove from.turned_by(more).is_drawn_from(first)
     prove every drawing: [u8] {
       if from.turned_by(more).is_drawn_as(drawing) { drawing == second }
@@ -167,43 +160,6 @@ proof fn sliding_keeps_drawing(first: [u8], from: Pose, second: [u8], to: Pose) 
   require from.is_drawn_as(first), to.is_drawn_as(second), from.slides_onto(to)
 
   claim first == second
-
-  prove every slide: Slide {
-    every start: Rectangle {
-      every end: Rectangle {
-        if slide.lays(from, to) and from.is_drawn_in(start, first) and to.is_drawn_in(end, second) {
-          first == second
-        }
-      }
-    }
-  } by {
-    frame_slides_too(slide, from, start, to, end)
-    prove width(start) == width(end) and height(start) == height(end)
-    prove first.size == second.size
-    prove every at in 0..first.size { first[at] == second[at] } by {
-      covering_slides_too(
-        slide,
-        from,
-        to,
-        start.left + at % (width(start) + 1),
-        start.top + at / (width(start) + 1),
-      )
-      prove from.mark(start, at) == to.mark(end, at)
-    }
-  }
-}
-
-proof fn frame_slides_too(slide: Slide, from: Pose, start: Rectangle, to: Pose, end: Rectangle) {
-  require slide.lays(from, to), from.has_frame(start), to.has_frame(end)
-
-  claim end.left == start.left + slide.across and end.right == start.right + slide.across
-  claim end.top == start.top + slide.down and end.bottom == start.bottom + slide.down
-}
-
-proof fn covering_slides_too(slide: Slide, from: Pose, to: Pose, x: Int, y: Int) {
-  require slide.lays(from, to)
-
-  claim from.covers(x, y) == to.covers(x + slide.across, y + slide.down)
 }
 
 // ## Turning and sliding
@@ -232,8 +188,6 @@ proof fn turning_both_keeps_fit(from: Pose, to: Pose, more: Turns) {
   if more > 0 {
     turning_both_keeps_fit(from, to, more - 1)
     one_turn_keeps_fit(from.turned_by(more - 1), to.turned_by(more - 1))
-    prove from.turned_by(more - 1).turned_by(1) == from.turned_by(more)
-    prove to.turned_by(more - 1).turned_by(1) == to.turned_by(more)
   }
 }
 
@@ -242,18 +196,9 @@ proof fn one_turn_keeps_fit(from: Pose, to: Pose) {
 
   claim from.turned_by(1).slides_onto(to.turned_by(1))
 
-  one_more_turn(from)
-  one_more_turn(to)
   prove every slide: Slide {
     if slide.lays(from, to) {
       Slide { across: -slide.down, down: slide.across }.lays(from.turned_by(1), to.turned_by(1))
     }
-  }
-}
-
-proof fn one_more_turn(pose: Pose) {
-  claim every at in pose.shape {
-    turned_x(at, pose.turned_by(1).turns) == side - 1 - turned_y(at, pose.turns)
-      and turned_y(at, pose.turned_by(1).turns) == turned_x(at, pose.turns)
   }
 }

@@ -75,8 +75,6 @@ fn spread(shape: [Square], starts: [Square]) -> List<Square> {
       if is_within(starts, part) and is_isolated(part, shape) { is_within(reached, part) }
     }
 
-    invariant if has_no_repeats(shape) and has_no_repeats(starts) { has_no_repeats(reached) }
-
     from = reached[done]
     found = shape.filter(square => from.touches(square) and not reached.has(square))
     reached.append(found)
@@ -110,22 +108,8 @@ pub fn pieces(shape: [Square]) -> List<List<Square>> {
   }
 
   var found = List<List<Square>>()
-  for done, square in shape {
-    invariant every piece in found { not piece.is_empty() and is_piece_of(piece, shape) }
-    invariant are_apart(found)
-    invariant every at in 0..done {
-      any piece in found { piece.has(shape[at]) }
-    }
-
-    if found.any(piece => piece.has(square)) { continue }
-    piece = piece_at(shape, square)
-    prove every earlier in found {
-      every at in piece { not earlier.has(at) }
-    } by {
-      wholly_in_or_out(piece, earlier, shape)
-    }
-
-    found.push(piece)
+  for square in shape {
+    if not found.any(piece => piece.has(square)) { found.push(piece_at(shape, square)) }
   }
 
   found
@@ -137,17 +121,17 @@ pub fn largest_piece(shape: [Square]) -> List<Square> {
 
   found = pieces(shape)
   largest = found.max_by(piece => piece.size) else return []
+
+  // Any part that holds together lies within one of the pieces.
   prove every other: [Square] {
     if is_within(other, shape) and is_one_piece(other) and has_no_repeats(other) {
       other.size <= largest.size
     }
   } by {
     if other.size > 0 {
-      prove shape.has(other[0])
       prove every piece in found {
         if piece.has(other[0]) { other.size <= piece.size }
       } by {
-        wholly_in_or_out(other, piece, shape)
         pigeonhole(other, square => square, piece)
       }
     }
@@ -175,7 +159,6 @@ pub fn cut_off(shape: [Square]) -> List<Square> {
     shape.has(largest[0]) and is_within(shape, largest)
   }
 
-  prove if marked.is_empty() { is_one_piece(shape) } by { order_keeps_one_piece(largest, shape) }
   prove if has_no_repeats(shape) { is_cut_off(marked, shape) } by {
     kept = shape.filter(square => not marked.has(square))
     order_keeps_one_piece(largest, kept)

@@ -7,22 +7,12 @@ pub proof fn wholly_in_or_out(piece: [Square], part: [Square], shape: [Square]) 
   require is_one_piece(piece), is_within(piece, shape), is_isolated(part, shape)
 
   claim is_within(piece, part) or every square in piece { not part.has(square) }
-
-  prove is_isolated(part, piece)
 }
 
 proof fn order_keeps_one_piece(piece: [Square], reordered: [Square]) {
   require is_one_piece(piece), is_within(piece, reordered), is_within(reordered, piece)
 
   claim is_one_piece(reordered)
-
-  prove every part: [Square] {
-    if is_isolated(part, reordered) and any square in reordered { part.has(square) } {
-      is_within(reordered, part)
-    }
-  } by {
-    wholly_in_or_out(piece, part, reordered)
-  }
 }
 
 // If it fell in two, the side that has the start would be a smaller isolated part.
@@ -40,9 +30,7 @@ proof fn least_isolated_part_is_one_piece(least: [Square], shape: [Square], star
     }
   } by {
     side = least.filter(square => part.has(square) == part.has(start))
-    prove is_within([start], side)
     prove is_isolated(side, shape)
-    prove is_within(least, side)
   }
 }
 
@@ -62,8 +50,6 @@ proof fn unreached_gaps_are_walled_in(
   claim is_walled_in(holes, shape)
 
   prove every at in holes { is_hemmed_in(at, holes, shape) } by {
-    prove gaps.has(at) and not open.has(at) and frame.surrounds(at)
-
     hemmed_in_by_neighbors(at, holes, shape, frame)
   }
 }

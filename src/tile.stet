@@ -120,7 +120,6 @@ pub fn Tile.pushed(self, square: Square) -> Tile fails Refusal {
 
   var squares = copy @squares
   squares[@pattern.slot_of(square)] = square
-  prove shapes.has_no_repeats(squares)
   (cut_off, enclosed) = (shapes.cut_off(squares), shapes.enclosed(squares))
   if not cut_off.is_empty() or not enclosed.is_empty() {
     fail Refusal.would_break(Damage { taken: @matching(square), shape: squares, cut_off, enclosed })
@@ -161,7 +160,6 @@ proof fn home_block_is_whole(squares: [Square]) {
       if slot > 0 {
         earlier = squares[if slot < side { slot - 1 } else { slot - side }]
         prove earlier.touches(squares[slot]) and squares[slot].touches(earlier)
-        prove part.has(earlier) == part.has(squares[slot])
       }
     }
   }
