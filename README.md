@@ -38,12 +38,24 @@ To wake your first, push each of `q8 r8 s8 q10 r10 s10 p6 p5 o5` in turn in a ne
 
 ## What's proved
 - In all three patterns, each square of the floor is covered by exactly one copy of the tile.
-- A tile always has 36 different squares. A push adds its square, and takes only the matching one.
-- A push of a new square is refused exactly when it would split the tile or enclose a hole, and then nothing changes. The refusal has cut-off squares just when there's a split, and walled-in squares just when there's a hole.
-- A push changes no other paved room. It paves at most one more, which was empty, and only if the shape passes the test for a lizard. That test itself, and that a lizard does wake when it should, are only tested.
+- A tile always has 36 different squares. A push adds its square, takes only the matching one, and reports those two.
+- Every saved floor is one piece with no holes, whether it's a founding hall, a variant or the result of a push.
+- In any room, a push of a new square is refused exactly when it would split the tile or enclose a hole, and then nothing changes. The refusal names the square that would have been taken. It marks as cut off just the squares outside the largest piece, and as enclosed just the squares of all the holes.
+- A shape passes for a lizard exactly when it has a body of 12 squares and five limbs, as NOTES.md defines them. The body that's found is the largest, and each limb is found once.
+- Two lizards count as the same exactly when one can be turned and slid onto the other.
+- A push wakes a lizard exactly when the shape is well-formed and has never woken, the floor isn't resting, and a room is empty. The floor then rests until its shape is unmade.
+- The lizard paves the first empty room, with a variant that has the same pattern and at most three squares moved. No other room changes.
+- No saved change removes a floor, or alters its pattern or its parent. After the founding halls, a change paves at most one room, which descends from an older floor that's well-formed. No two floors come from the same outline. Any command that's added later has to prove these too.
 
-## What's checked on every save
-No floor is removed, or changes its pattern or its parent. A new floor descends from an older one, and no two floors come from the same outline.
+## Where the proofs stop
+- They're about squares, and not text. Reading a command, finding the square for a label, and putting the answer into words and pictures are only tested.
+- They cover the calls that return, so they don't rule out a panic or an endless loop.
+- They take the store's word for how rows and indexes work. A push that's allowed may still fail to be saved, and the player is told so.
+- The rules about all saved floors are proved from an empty data folder on. Floors that something else wrote there aren't checked for splits or holes.
+- That the three patterns are the usual tilings by sliding, half turns and quarter turns is only tested.
+
+## What's also checked as it runs
+Every save checks that no floor is removed or changes its pattern or its parent, that a new floor descends from an older one, and that no two floors come from the same outline. Every tile that's loaded is checked to have 36 squares whose copies fit together.
 
 ## What's only tested
-Everything else: the pictures and their labels, outlines and variants, the listings, names and news, players who act at once, and that confirmed pushes survive crashes and a failing disk.
+Everything else: the pictures and their labels, what players are told, the listings, names and news, the time limits, players who act at once, and that confirmed pushes survive crashes and a failing disk. So is that a variant differs from its parent and lacks one limb if it can, and that outlines are still written as the saved ones were.
