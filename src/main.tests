@@ -206,6 +206,8 @@ test "whatever fails, a push and its lizard are saved together, and kept if they
     finish = nearly_form_lizard("ann")
     reply = simulate(() => send("ann", finish))
 
+    // If the connection was reset, a slow save could otherwise land between the two reads.
+    scenarios.wait(10s)
     join("reader")
     listing = send("reader", "rooms")
     if send("reader", "look").contains("This floor's lizard has left.") {
@@ -215,6 +217,23 @@ test "whatever fails, a push and its lizard are saved together, and kept if they
       expect listing.ends_with("\n3 rooms are paved.\n")
       expect not reply.contains("You pushed out")
     }
+  })
+}
+
+test "a push and its lizard appear together, even if its player leaves during a slow save" {
+  with_players("ann", () => {
+    finish = nearly_form_lizard("ann")
+    before = send("ann", "look")
+    set_disk_fault(:slow(2s))
+    expect write_bytes("ann", "{finish}\n", 100ms).bytes() == ""
+    scenarios.close("ann")
+
+    join("reader")
+    expect send("reader", "rooms").ends_with("\n3 rooms are paved.\n")
+    expect send("reader", "look") == before
+    scenarios.wait(10s)
+    expect receive("reader").contains("This floor's lizard has left.")
+    expect send("reader", "rooms").ends_with("\n4 rooms are paved.\n")
   })
 }
 
