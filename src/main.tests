@@ -338,6 +338,34 @@ test "a flood of commands is slowed to ten a second, and none is dropped" {
   })
 }
 
+// ## The order of news
+
+test "a player hears of an earlier push before the reply to their own" {
+  with_players("ann bob", () => {
+    _ = send("bob", "watch off")
+    set_disk_fault(:slow(2s))
+    _ = write_bytes("ann", "push q9\n", 100ms)
+    expect send("bob", "push k9").starts_with("""
+      * ann pushed out q9, and every copy gave up its k9.
+      You pushed out k9, and every copy gave up its q9.
+      """)
+  })
+}
+
+test "a player who walks away hears the old room's news first, and sees the new floor once" {
+  with_players("ann bob", () => {
+    new_floor = send("bob", "go 2")
+    _ = send("bob", "go 1")
+
+    // Ann's push is saved while Bob's walk, his 101st command, waits its turn.
+    set_disk_fault(:slow(50ms))
+    _ = write_bytes("ann", "push q9\n", 1ms)
+    heard = send("bob", "{"say hi\n".repeat(100)}go 2")
+    expect heard.replace("You say: hi\n", "") + receive("bob")
+      == "* ann pushed out q9, and every copy gave up its k9.\n{new_floor}"
+  })
+}
+
 // ## Time limits
 
 const too_slow = "You took too long. Goodbye.\n"

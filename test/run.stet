@@ -54,6 +54,27 @@ fn play_in_full_hall(port: net.Port) {
   }
 }
 
+// Forty players push one toe out and in at once, so a watcher has to hear the two pushes alternate.
+fn fight_over_toe(port: net.Port) {
+  clients = List.filled_by(41, _ => net.connect("127.0.0.1", port))
+  for number, client in clients { _ = ask(client, "p{number}\nwatch off\ngo 2", "Room 2") }
+  for number, client in clients[1..] {
+    moves = if number % 2 == 0 { "push q9\npush p10\n" } else { "push p10\npush q9\n" }
+    client.add(moves.repeat(45).bytes)
+  }
+
+  for client in clients[1..] { _ = ask(client, "quit", "Goodbye.\n") }
+
+  heard = ask(clients[0], "quit", "Goodbye.\n")
+  pushes = heard.lines().filter(line => line.contains("pushed out"))
+  if pushes.size < 40 { panic("the watcher missed pushes") }
+  for index, line in pushes {
+    if not line.contains(if index % 2 == 0 { "pushed out q9" } else { "pushed out p10" }) {
+      panic("the watcher heard pushes out of order")
+    }
+  }
+}
+
 fn main() {
   port = settings.port("PORT") else panic("PORT isn't set")
   first = start_server(port)
@@ -64,5 +85,6 @@ fn main() {
   seen = tour(port)
   if not seen.contains("This floor's lizard has left") { panic("the pushes were lost") }
   if not seen.contains("`- 4, Russet Iguana") { panic("the lizard's room was lost") }
+  fight_over_toe(port)
   if exec.stop(second, :term, 10s) is not :exited(0) { panic("the server didn't stop cleanly") }
 }
