@@ -366,6 +366,76 @@ test "a player who walks away hears the old room's news first, and sees the new 
   })
 }
 
+// Each of the first two halls has one toe, which the first push puts out and the second takes back.
+table Hall | number: Int | toe: [Str; 2] {
+  first    | 1           | ["q9", "k9"]
+  second   | 2           | ["q8", "p11"]
+}
+
+// Reads all that a player was sent since they joined. It has to be a true story: each push and
+// speech is from the room that they were last shown, and each push undoes the one before.
+fn expect_true_story(player: Str, heard: Str) {
+  var hall = Hall.first, last_push: Text? = none
+  for line in heard.lines() {
+    if Hall.all.first_where(it => line.starts_with("Room {it.number},")) is some(shown) {
+      if shown != hall { last_push = none }
+      hall = shown
+    }
+
+    if line.contains(" says: ") { expect line.ends_with(hall.name) }
+    if line.cut_text(" pushed out ").1 is some(rest) {
+      (square, _) = rest.cut(',')
+      expect hall.toe.has(square) and last_push != square
+      last_push = square
+    }
+  }
+
+  // The story ends with the floor as it is.
+  square = last_push else return
+  expect send(player, "push {square}") == "Refused: {square} is part of the tile already.\n"
+}
+
+type PlayerNumber = Int where 0 <= it < 3
+type Action = push_out | push_back | speak | walk(Hall)
+type Step { player: PlayerNumber, action: Action, pause_ms: u8 }
+
+test "whatever players do while pushes are being saved, each is told a true story" (
+  steps: [Step; 20],
+) {
+  with_players("player0 player1 player2", () => {
+    set_disk_fault(:slow(200ms))
+    var halls = List.filled(3, Hall.first), heard = List.filled(3, Text(""))
+    for Step { player, action, pause_ms } in steps {
+      line: Text = match action {
+        :push_out => "push {halls[player].toe[0]}"
+        :push_back => "push {halls[player].toe[1]}"
+        :speak => "say {halls[player].name}"
+        :walk(hall) => "go {hall.number}"
+      }
+
+      if action is :walk(hall) { halls[player] = hall }
+      reply = write_bytes("player{player}", "{line}\n", Duration.from_ms(1 + Int(pause_ms)))
+      heard[player].add(reply.bytes().utf8_lossy())
+    }
+
+    scenarios.wait(10s)
+    for player, so_far in heard {
+      expect_true_story("player{player}", so_far + receive("player{player}"))
+    }
+  })
+}
+
+test "in whatever order pushes that arrive together are handled, each player is told a true story" {
+  players = ["ann", "bob", "cy", "watcher"]
+  with_players(players.join(" "), () => {
+    heard = simulate(
+      only: [],
+      () => tasks.map_index(4, i => send(players[i], ["push q9", "push k9", "push q9", ""][i])),
+    )
+    for i, player in players { expect_true_story(player, heard[i] + receive(player)) }
+  })
+}
+
 // ## Time limits
 
 const too_slow = "You took too long. Goodbye.\n"
