@@ -15,6 +15,7 @@ SPEC.md is a short brief. These are the answers that the program gives today.
 4. Only a shape with a body and enough limbs wakes. Then just one lizard leaves, and it takes a room that was empty. No shape wakes twice. A push that leaves a new, well-formed shape always wakes it, unless the floor is resting or no room is empty.
 5. A floor is never lost, and its place in the family tree never changes.
 6. A push that I was told had worked survives a crash, and isn't lost to somebody who pushed at the same time.
+7. I hear of pushes in the order that they happened, my own among them. What I hear of a room comes before I'm shown the next one.
 
 ## Other rules
 - Squares are joined only by their sides. A gap that's open only at a corner is a hole.
@@ -26,6 +27,7 @@ SPEC.md is a short brief. These are the answers that the program gives today.
 - There are 100,000 rooms. Once they're all paved, pushes still work, but lizards sleep on.
 - A square keeps its label when the view moves to follow a creeping tile. Columns run a to z, then A to Z, and rows 1 to 99, and then they repeat. A capital stands for the small letter unless its own column is in view.
 - Everyone starts in room 1. Speech and pushes are heard in the room, and a waking is heard everywhere.
+- Pushes that are saved together are drawn once. A picture or a refusal may show a push just before its news arrives.
 - A name is 1 to 20 ASCII letters or digits, put in lower case. It has no password, and is held only while its player is connected. Names, speech and settings aren't saved.
 - A typo doesn't end the connection. Speech with a control character is treated as one.
 - Up to 1,000 players may connect. A line of over 1,024 bytes ends the connection, as does taking two minutes to give a name or finish a line. A name that's refused earns no more time. A named player may stay silent for ever.

@@ -58,4 +58,4 @@ To wake your first, push each of `q8 r8 s8 q10 r10 s10 p6 p5 o5` in turn in a ne
 Every save checks that no floor is removed or changes its pattern or its parent, that a new floor descends from an older one, and that no two floors come from the same outline. Every tile that's loaded is checked to have 36 squares whose copies fit together.
 
 ## What's only tested
-Everything else: the pictures and their labels, what players are told, the listings, names and news, the time limits, players who act at once, and that confirmed pushes survive crashes and a failing disk. So is that a variant differs from its parent and lacks one limb if it can, and that outlines are still written as the saved ones were.
+Everything else: the pictures and their labels, what players are told, the listings, names, news and its order, the time limits, players who act at once, and that confirmed pushes survive crashes and a failing disk. So is that a variant differs from its parent and lacks one limb if it can, and that outlines are still written as the saved ones were.

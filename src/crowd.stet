@@ -7,9 +7,9 @@ import ./state { RoomNumber }
 const max_news_size = 16 << 10
 const news_added = tasks.Notify.new()
 
-pub data News { text: Text = "", is_incomplete: Bool = false, has_floor_changed: Bool = false }
+pub data News { text: Text = "", is_incomplete: Bool = false }
 
-data Person { room: RoomNumber, news: News = News {} }
+data Person { room: RoomNumber, news: News = News {}, has_floor_changed: Bool = false }
 
 pub shared port Present = SharedState<Crowd>
 pub type Crowd { people: Table<Text, Person> = Table() }
@@ -24,8 +24,9 @@ fn Crowd.others_in(self, room: RoomNumber, name: Str) -> List<Text> {
 
 fn Crowd.tell(edit self, edit tx: Tx, names: [Text], line: Str, has_floor_changed: Bool = false) {
   for name in names {
-    edit news = @people.at_to_edit(name).news
-    if has_floor_changed { news.has_floor_changed = true }
+    edit person = @people.at_to_edit(name)
+    if has_floor_changed { person.has_floor_changed = true }
+    edit news = person.news
     if news.text.size + line.size >= max_news_size { news.is_incomplete = true }
     if not news.is_incomplete { news.text.add("{line}\n") }
     tx.wake_all(news_added.derive_from_text(name))
@@ -69,16 +70,26 @@ pub fn Badge.walk_to(self, room: RoomNumber) {
   })
 }
 
-pub fn Badge.tell_room(self, line: Str, has_floor_changed: Bool = false) {
+pub fn Badge.tell_room(self, line: Str) {
   room = @room()
   shared_state.change(Present, (crowd, tx) => {
-    crowd.tell(edit tx, crowd.others_in(room, @name), line, has_floor_changed)
+    crowd.tell(edit tx, crowd.others_in(room, @name), line)
   })
 }
 
-pub fn Badge.tell_everyone(self, line: Str) {
+// What's said of a push: to the player who made it, to the rest of their room, and to all others.
+pub data Announcement { pusher: Text, to_pusher: Text, to_room: Text, to_everyone: Text? = none }
+
+pub fn announce(announcement: Announcement) {
+  Announcement { pusher, to_pusher, to_room, to_everyone } = announcement
   shared_state.change(Present, (crowd, tx) => {
-    crowd.tell(edit tx, crowd.people.keys_where((other, _) => other != @name), line)
+    // This is a reply, so it's kept however far behind the pusher is.
+    crowd.people.at_to_edit(pusher).news.text.add("{to_pusher}\n")
+    room = crowd.people.at(pusher).room
+    crowd.tell(edit tx, crowd.others_in(room, pusher), to_room, has_floor_changed: true)
+    if to_everyone is some(line) {
+      crowd.tell(edit tx, crowd.people.keys_where((other, _) => other != pusher), line)
+    }
   })
 }
 
@@ -93,6 +104,14 @@ pub fn Badge.take_news(self) -> News {
   shared_state.change(
     Present,
     (crowd, _) => replace(edit crowd.people.at_to_edit(@name).news, News {}),
+  )
+}
+
+// Whether somebody else has pushed since the last call.
+pub fn Badge.take_floor_change(self) -> Bool {
+  shared_state.change(
+    Present,
+    (crowd, _) => replace(edit crowd.people.at_to_edit(@name).has_floor_changed, false),
   )
 }
 

@@ -11,6 +11,7 @@ import server/saved_state
 import ./crowd
 import ./state { database }
 import ./talk
+import ./turns
 
 data Options is cli.Cli {
   listen: net.Address,  // where players connect
@@ -35,6 +36,8 @@ fn main() {
   folder: Path = options.data?.path() else "data"
   with saved_state.Store = database.open_in(folder, saved_state.Options {}) {
     database.change(rules.no_caller(), (state, _) => state.pave_halls())
-    with crowd.Present = crowd.new() { database.upkeep().run(() => serve(options.listen)) }
+    with crowd.Present = crowd.new(), turns.Turns = turns.Line() {
+      database.upkeep().run(() => serve(options.listen))
+    }
   }
 }

@@ -366,6 +366,19 @@ test "a player who walks away hears the old room's news first, and sees the new 
   })
 }
 
+// A full hall couldn't keep up with a picture for each player at each push.
+test "pushes that are saved together are drawn together" {
+  pushers = List.filled_by(6, i => "player{i}")
+  with_players("watcher {pushers.join(" ")}", () => {
+    set_disk_fault(:slow(2s))
+    for i, player in pushers { _ = write_bytes(player, "push q{7 + i}\n", 100ms) }
+    scenarios.wait(10s)
+    heard = receive("watcher")
+    expect heard.count("pushed out") == 6
+    expect 1 <= heard.count("Room 1,") <= 2  // The first push has a save to itself.
+  })
+}
+
 // Each of the first two halls has one toe, which the first push puts out and the second takes back.
 table Hall | number: Int | toe: [Str; 2] {
   first    | 1           | ["q9", "k9"]

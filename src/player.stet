@@ -1,12 +1,13 @@
 // Carries out one player's commands.
 import error
 import server/rules
-import ./crowd { Badge }
+import ./crowd { Announcement, Badge, News }
 import ./directory
 import ./picture { Style }
 import ./protocol { Command }
 import ./state { database, RoomNumber }
 import ./tile { Refusal }
+import ./turns { Turns }
 import ./view
 import ./wording
 
@@ -22,16 +23,23 @@ pub unique type Player {
 pub fn Player.join(name: Str) -> Player? { Player { badge: try crowd.join(name, entrance) } }
 
 // What others have done since the last call. However many pushes that was, the floor is drawn once.
-pub fn Player.take_news(self) -> Text {
-  news = @badge.take_news()
-  var text = copy news.text
-  if news.is_incomplete { text.add("* You fell behind, and missed some news.\n") }
-  if news.has_floor_changed and @is_watching { text.add("{@look()}\n") }
-  text
+pub fn Player.catch_up(self) -> Text {
+  news = @take_news()
+  if @badge.take_floor_change() and @is_watching { "{news}{@look()}\n" } else { news }
 }
 
-// Returns the reply.
+fn Player.take_news(self) -> Text {
+  News { text, is_incomplete } = @badge.take_news()
+  if is_incomplete { "{text}* You fell behind, and missed some news.\n" } else { text }
+}
+
+// Returns the reply, after the news of what happened first.
 pub fn Player.run(edit self, command: Command) -> Text {
+  news = @take_news()
+  news + @carry_out(command)
+}
+
+fn Player.carry_out(edit self, command: Command) -> Text {
   match command {
     :look => @look()
     :push(label) => @push(label)
@@ -58,7 +66,10 @@ pub fn Player.run(edit self, command: Command) -> Text {
   }
 }
 
-pub fn Player.look(self) -> Text { wording.room(database.state(), @badge.room(), @style) }
+pub fn Player.look(self) -> Text {
+  _ = @badge.take_floor_change()  // This picture shows it, so no other is needed.
+  wording.room(database.state(), @badge.room(), @style)
+}
 
 fn refuse_if_empty(room: RoomNumber) -> Text? {
   if database.state().rooms.has(room) { none } else { "Room {room} is still empty. Try: rooms" }
@@ -76,19 +87,28 @@ fn Player.push(self, label: Str) -> Text {
     else return "No square in view has that label. Give a letter and a number, as in: push q9"
 
   seed = u64(Random.below(Int.max_value()))
-  push = database.change(rules.no_caller(), (state, _) => state.push(room, square, seed)) catch e {
+  turn = Turns.join()
+  (push, id) = database.change(
+    rules.no_caller(),
+    (state, tx) => (state.push(room, square, seed), tx.new_id()),
+  ) catch e {
     return match e {
       Refusal(refusal) => wording.refused(square, refusal, @style)
       error.Error(failure) => report_unsaved(failure)
     }
   }
 
-  @badge.tell_room("* {wording.pushed(@badge.name, push)}", has_floor_changed: true)
-  reply = "{wording.pushed("You", push)}\n{@look()}"
-  colony = push.colony else return reply
-  waking = "* {wording.woke(room, colony)}"
-  @badge.tell_everyone(waking)
-  "{reply}\n{waking}"
+  waking = push.colony.map(colony => "* {wording.woke(room, colony)}")
+  turn.announce(id, Announcement {
+    pusher: @badge.name,
+    to_pusher: wording.pushed("You", push),
+    to_room: "* {wording.pushed(@badge.name, push)}",
+    to_everyone: waking,
+  })
+
+  // The news now tells of this push, in its place among the others.
+  reply = @take_news() + @look()
+  if waking is some(line) { "{reply}\n{line}" } else { reply }
 }
 
 fn report_unsaved(failure: error.Error) -> Text {

@@ -28,7 +28,7 @@ pub fn handle_connection(edit connection: listener.Connection) {
   connection.idle_timeout = forever  // A player may only watch. TCP keepalive drops a dead one.
   var allowance = Bucket.full(pace, Clock.monotonic())
   loop {
-    connection.send(player.take_news())
+    connection.send(player.catch_up())
     connection.mark_idle()  // A shutdown doesn't wait for a connection that is between requests.
     bytes = connection.read_line_or(
       max_line_size,
