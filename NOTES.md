@@ -31,4 +31,4 @@ SPEC.md is a short brief. These are the answers that the program gives today.
 - A name is 1 to 20 ASCII letters or digits, put in lower case. It has no password, and is held only while its player is connected. Names, speech and settings aren't saved.
 - A typo doesn't end the connection. Speech with a control character is treated as one.
 - Up to 1,000 players may connect. A line of over 1,024 bytes ends the connection, as does taking two minutes to give a name or finish a line. A name that's refused earns no more time. A named player may stay silent for ever.
-- After a burst of 100 commands, a player is slowed to ten a second. One who is 16 KB behind on news misses the rest, and is told so.
+- After a burst of 100 commands, a player is slowed to ten a second. One who is 16 KB behind on news misses the rest, and is told so. If their connection is backed up and accepts nothing for a minute, it's ended.

@@ -307,6 +307,17 @@ test "a player who stops reading holds nobody up, and is told that they missed n
   })
 }
 
+test "a player whose client accepts nothing for a minute is dropped" {
+  with_players("ann bob", () => {
+    speech = "s".repeat(1_000)
+    for _ in 0..80 { _ = send("ann", "say {speech}") }
+    scenarios.wait(45s)
+    expect receive("ann") == ""
+    scenarios.wait(15s)
+    expect receive("ann") == "* bob leaves.\n"
+  })
+}
+
 test "a line that's too long ends the connection" {
   with_players("ann bob", () => {
     expect send("ann", "s".repeat(1_025)) == "That line is too long. Goodbye.\n"
