@@ -3,10 +3,12 @@
 ## Open questions
 SPEC.md is a short brief. These are the answers that the program gives today.
 
-- **What are "a body and enough narrow limbs"?** A body of 12 squares, and five limbs of three squares or more, for four legs and a tail. With limbs of two, five pushes made a comb that passed for a lizard.
+- **What are "a body and enough narrow limbs"?** At least a body of 12 squares, and five limbs of three squares or more, for four legs and a tail. With limbs of two, five pushes made a comb that passed for a lizard.
+- **Must a limb grow from the body?** No. One on a smaller thick part counts too, so in a new room 1, `o13 n6 p6 n5 p5 p4 p3 l6 k6 q7 q6 l5 n4 m13` wakes a lizard with only four limbs on its body. Requiring it would unmake some saved lizards.
 - **Does a floor slide or turn?** Each floor keeps one pattern for good, since a shape only fits the pattern that it grew in. So there's a founding hall for each pattern, and a family for each hall.
 - **Does a lizard wake at every edit of a well-formed shape?** No, or pushing one toe in and out would fill every room. A shape wakes only once, and its floor then rests until the shape is unmade.
 - **May anyone spoil a finished floor?** Yes, since the spec says that anyone may push. There are no owners, locks or bans.
+- **Should one visitor's share be limited?** Only each connection is slowed. A script that keeps reconnecting can push thousands of times a second, and since rooms are never emptied, it could pave them all for good. A limit for each address would also slow a class that shares one.
 
 ## Rules that must always hold
 1. Every square of a floor is covered by exactly one copy of its tile: no gaps, and no overlaps.

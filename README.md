@@ -20,7 +20,7 @@ Rooms 1, 2 and 3 start out paved with a 6 by 6 square, which is repeated by slid
 | `watch off` | stop redrawing the floor when others push |
 | `help`, `quit` | |
 
-A lizard wakes when the tile has a thick body of 12 squares and five narrow limbs, each of three squares or more. It walks to an empty room, and paves it with a variant of itself for players to finish. Each shape wakes only once.
+A lizard wakes when the tile has a thick body of at least 12 squares and at least five narrow limbs, each of three squares or more. It walks to an empty room, and paves it with a variant of itself for players to finish. Each shape wakes only once.
 
 To wake your first, push each of `q8 r8 s8 q10 r10 s10 p6 p5 o5` in turn in a new room 1, and then `go 4`. The tile is `##`, its limbs are `@@`, and the rest are its copies:
 
@@ -41,14 +41,14 @@ To wake your first, push each of `q8 r8 s8 q10 r10 s10 p6 p5 o5` in turn in a ne
 - A tile always has 36 different squares. A push adds its square, takes only the matching one, and reports those two.
 - Every saved floor is one piece with no holes, whether it's a founding hall, a variant or the result of a push.
 - In any room, a push of a new square is refused exactly when it would split the tile or enclose a hole, and then nothing changes. The refusal names the square that would have been taken. It marks as cut off just the squares outside the largest piece, and as enclosed just the squares of all the holes.
-- A shape passes for a lizard exactly when it has a body of 12 squares and five limbs, as NOTES.md defines them. The body that's found is the largest, and each limb is found once.
+- A shape passes for a lizard exactly when it has a body of at least 12 squares and at least five limbs, as NOTES.md defines them. A limb needn't touch the body. The body that's found is the largest, and each limb is found once.
 - Two lizards count as the same exactly when one can be turned and slid onto the other.
 - A push wakes a lizard exactly when the shape is well-formed and has never woken, the floor isn't resting, and a room is empty. The floor then rests until its shape is unmade.
 - The lizard paves the first empty room, with a variant that has the same pattern and at most three squares moved. No other room changes.
 - No saved change removes a floor, or alters its pattern or its parent. After the founding halls, a change paves at most one room, which descends from an older floor that's well-formed. No two floors come from the same outline. Any command that's added later has to prove these too.
 
 ## Where the proofs stop
-- They're about squares, and not text. Reading a command, finding the square for a label, and putting the answer into words and pictures are only tested.
+- They're about squares, and not text. Reading a command, finding the player's room and the square for a label, and putting the answer into words and pictures are only tested.
 - They cover the calls that return, so they don't rule out a panic or an endless loop.
 - They take the store's word for how rows and indexes work. A push that's allowed may still fail to be saved, and the player is told so.
 - The rules about all saved floors are proved from an empty data folder on. Floors that something else wrote there aren't checked for splits or holes.
