@@ -8,6 +8,7 @@ import tasks
 import server/listener
 import server/rules
 import server/saved_state
+import server/saved_state_disk
 import ./crowd
 import ./state { database }
 import ./talk
@@ -34,7 +35,7 @@ fn main() {
   system.private_file_modes()  // so that this machine's other users can't read what it saves
   options = cli.read<Options>("lizard-floor")
   folder: Path = options.data?.path() else "data"
-  with saved_state.Store = database.open_in(folder, saved_state.Options {}) {
+  with saved_state.Store = saved_state_disk.open_in(database, folder) {
     database.change(rules.no_caller(), (state, _) => state.pave_halls())
     with crowd.Present = crowd.new(), turns.Turns = turns.Line() {
       database.upkeep().run(() => serve(options.listen))

@@ -527,3 +527,24 @@ test "a player who is named just in time may then stay silent, and take their ti
     }
   })
 }
+
+// ## Histories
+
+test "each floor lists its own accepted pushes, with who made them, even after a power failure" {
+  with_players("ann bob", () => {
+    _ = send("ann", "push q9")
+    expect send("bob", "push a1").contains("Refused")
+    _ = send("bob", "push q7")
+    power_loss()
+    start([])
+    join("cy")
+    expect send("cy", "history") == """
+      Step 2: bob pushed out q7, giving up k7.
+      Step 1: ann pushed out q9, giving up k9.
+      Step 0: the floor's history begins.
+
+      """
+    _ = send("cy", "go 2")
+    expect send("cy", "history") == "Step 0: the floor's history begins.\n"
+  })
+}

@@ -1,11 +1,14 @@
 // Carries out one player's commands.
 import error
+import server/marks
 import server/rules
+import server/store
 import ./crowd { Announcement, Badge, News }
 import ./directory
+import ./history
 import ./picture { Style }
 import ./protocol { Command }
-import ./state { database, RoomNumber }
+import ./state { database, RoomNumber, State }
 import ./tile { Refusal }
 import ./turns { Turns }
 import ./view
@@ -40,14 +43,16 @@ pub fn Player.run(edit self, command: Command) -> Text {
 }
 
 fn Player.carry_out(edit self, command: Command) -> Text {
+  here = @badge.room()
   match command {
     :look => @look()
     :push(label) => @push(label)
+    :history(from) => read_history(state => history.list(state, here, from))
     :go(room) => @go(room)
     :rooms(from) => directory.list_rooms(database.state(), from)
-    :families => directory.all_families(database.state(), @badge.room())
+    :families => directory.all_families(database.state(), here)
     :family(top, from) =>
-      refuse_if_empty(top) else directory.family(database.state(), top, from, @badge.room())
+      refuse_if_empty(top) else directory.family(database.state(), top, from, here)
     :who => directory.list_people(crowd.everyone())
     :say(words) => {
       @badge.tell_room("{@badge.name} says: {words}")
@@ -75,6 +80,13 @@ fn refuse_if_empty(room: RoomNumber) -> Text? {
   if database.state().rooms.has(room) { none } else { "Room {room} is still empty. Try: rooms" }
 }
 
+fn read_history(reply: pure fn(State) -> Text allowing marks.Rows) -> Text {
+  store.read_state(database.state(), state => reply(state)) catch e {
+    Log.line("can't read a history: {e}")
+    "That history couldn't be read. Try again later."
+  }
+}
+
 fn Player.go(edit self, room: RoomNumber) -> Text {
   if refuse_if_empty(room) is some(refusal) { return refusal }
   @badge.walk_to(room)
@@ -90,7 +102,7 @@ fn Player.push(self, label: Str) -> Text {
   turn = Turns.join()
   (push, id) = database.change(
     rules.no_caller(),
-    (state, tx) => (state.push(room, square, seed), tx.new_id()),
+    (state, tx) => (state.push(room, @badge.name, square, seed), tx.new_id()),
   ) catch e {
     return match e {
       Refusal(refusal) => wording.refused(square, refusal, @style)

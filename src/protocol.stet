@@ -1,6 +1,6 @@
 // What a player may type.
 import ./anatomy { min_body_size, min_limb_size, min_limbs }
-import ./state { RoomNumber }
+import ./state { RoomNumber, StepNumber }
 
 pub const max_line_size = 1_024
 pub const max_name_size = 20
@@ -8,6 +8,7 @@ pub const max_name_size = 20
 pub type Command =
   | look
   | push(label: Text)
+  | history(from: StepNumber)
   | go(RoomNumber)
   | rooms(from: RoomNumber)
   | families
@@ -22,6 +23,7 @@ pub type Command =
 pub const help = """
   look          show the floor
   push SQUARE   grow the tile into a square beside it, as in: push q9
+  history [N]   list this floor's steps, from step N back
   go N          walk to room N
   rooms [N]     list the paved rooms, from room N on
   tree [N]      show the family tree of every floor, or of room N
@@ -46,6 +48,8 @@ pub fn parse(line: Str) -> Command? {
   match words {
     ["look"] => :look
     ["push", label] => :push(label)
+    ["history"] => :history(Int.max_value())
+    ["history", from] => :history(try parse_step(from))
     ["go", room] => :go(try parse_room(room))
     ["rooms"] => :rooms(1)
     ["rooms", from] => :rooms(try parse_room(from))
@@ -63,6 +67,8 @@ pub fn parse(line: Str) -> Command? {
 }
 
 fn parse_room(word: Str) -> RoomNumber? { RoomNumber.of(try word.parse_digits(10)) }
+
+fn parse_step(word: Str) -> StepNumber? { StepNumber.of(try word.parse_digits(10)) }
 
 table parse_switch(word: Str) -> Bool? {
   "on"  => true
@@ -91,3 +97,5 @@ expect parse(each("say", "say \u{1b}[2J", "say \u{9b}2J", "say \u{202e}x", "watc
 
 expect parse("  rooms   21 ") == :rooms(21)
 expect parse(each("rooms 0", "rooms -1", "rooms 100001", "rooms 99999999999999999999")) is none
+expect parse("history 0") == :history(0)
+expect parse(each("history x", "history -1", "history 1 2", "history 9223372036854775808")) is none

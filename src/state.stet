@@ -1,4 +1,6 @@
 // The saved rooms, and the rules that every change to them has to follow.
+part steps
+
 import server/saved_state
 import server/store
 import ./anatomy { is_well_formed }
@@ -18,6 +20,8 @@ pub data Room {
   tile: Tile,
   origin: Origin? = none,    // A founding hall has none.
   is_resting: Bool = false,  // A lizard has left, and the tile has been well-formed ever since.
+  step_number: StepNumber = 0,
+  deed: Deed = :began,
 }
 
 pub data RoomIndexes { parent: store.Index<RoomNumber>, outline: store.Index<Text> }
@@ -34,6 +38,9 @@ pub RoomIndexes is store.Indexes<RoomNumber, Room> {
 pub type State {
   pub readonly rooms: store.Table<RoomNumber, Room, store.InMemory, RoomIndexes> =
     store.Table(max_rows: max_rooms),
+
+  // These are on disk, so that starting the server doesn't read them.
+  past_steps: store.Table<(RoomNumber, StepNumber), Step, store.OnDisk> = store.Table(),
 }
 
 pub State is store.Tables
@@ -168,7 +175,7 @@ pub fn State.readiness(self, room: Room) -> Readiness {
 pub data Push { added: Square, taken: Square, colony: RoomNumber? }
 
 // `seed` chooses the variant, if a lizard wakes.
-pub fn State.push(edit self, number: RoomNumber, square: Square, seed: u64) -> Push {
+pub fn State.push(edit self, number: RoomNumber, player: Str, square: Square, seed: u64) -> Push {
   spec was = (old self).room(number)
 
   // **Pushing.** A room accepts just the pushes that its tile does, and passes on the same refusal.
@@ -228,8 +235,14 @@ pub fn State.push(edit self, number: RoomNumber, square: Square, seed: u64) -> P
     }
   }
 
-  @rooms.put(number, room)
-  Push { added: square, taken, colony }
+  push = Push { added: square, taken, colony }
+  @add_step(number, Step {
+    tile: room.tile,
+    is_resting: room.is_resting,
+    deed: :pushed(player, push),
+  })
+
+  push
 }
 
 fn State.colonize(edit self, parent: RoomNumber, tile: Tile, seed: u64) -> RoomNumber {

@@ -2,7 +2,7 @@ import random
 import ./sketch { after_pushes, is_same_shape, named, pushes_to_lizard }
 import ./wording
 
-fn halls() -> State {
+pub fn halls() -> State {
   var state = State()
   state.pave_halls()
   state
@@ -23,7 +23,7 @@ pub fn with_parents(parents: [Int]) -> State {
 fn State.play(edit self, number: RoomNumber, labels: Str) -> List<RoomNumber> {
   var colonies = List<RoomNumber>()
   for label in labels.words() {
-    push = @push(number, named(@room(number).tile, label), 1)
+    push = @push(number, "ann", named(@room(number).tile, label), 1)
     if push.colony is some(colony) { colonies.push(colony) }
   }
 
@@ -65,7 +65,7 @@ test "a variant that's pushed back into its parent's shape doesn't wake" {
   parent = state.room(hall).tile
   for _ in 0..3 {
     for square in parent.squares {
-      _ = state.push(4, square, 1) catch _ { continue }
+      _ = state.push(4, "ann", square, 1) catch _ { continue }
     }
   }
 
@@ -82,7 +82,7 @@ test "lizards wake just when a plain list of the shapes that have woken says so"
   toes = ["o5", "o11", "q5", "k11", "s8", "m8", "n5", "n11"]
   for _ in 0..100 {
     square = named(state.room(1).tile, toes[rng.below(toes.size)])
-    push = state.push(1, square, seed) catch _ { continue }
+    push = state.push(1, "ann", square, seed) catch _ { continue }
     shape = state.room(1).tile.squares
     is_lizard = anatomy.of(shape).is_lizard()
     if not is_lizard { is_resting = false }

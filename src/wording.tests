@@ -81,16 +81,16 @@ test "a tile that has crept past where the labels repeat is pushed by the labels
   var state = State()
   state.pave_halls()
   for step in 1..=13 {
-    for y in 0..6 { _ = state.push(1, Square { x: -step, y }, 1) }
+    for y in 0..6 { _ = state.push(1, "ann", Square { x: -step, y }, 1) }
   }
 
   for step in 1..=9 {
-    for x in -13..-7 { _ = state.push(1, Square { x, y: -step }, 1) }
+    for x in -13..-7 { _ = state.push(1, "ann", Square { x, y: -step }, 1) }
   }
 
   (typed, taken) = each(("W98", "c98"), ("d2", "X2"), ("Z96", "Z3"), ("a4", "a97"))
   before = tile_shown(state.room(1).tile)
-  push = state.push(1, named(state.room(1).tile, typed), 1)
+  push = state.push(1, "ann", named(state.room(1).tile, typed), 1)
   after = tile_shown(state.room(1).tile)
   expect pushed("You", push) == "You pushed out {typed}, and every copy gave up its {taken}."
   expect after.difference(before).keys() == [typed] and before.difference(after).keys() == [taken]

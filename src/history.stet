@@ -1,0 +1,24 @@
+// What players are told about a floor's past. These functions read the disk.
+import ./state { Deed, RoomNumber, State, StepNumber }
+import ./view { label }
+
+const page_size = 20
+
+// Lists a floor's kept steps that are numbered `from` or lower.
+pub fn list(state: State, room: RoomNumber, from: StepNumber) -> Text {
+  steps = state.steps(room, from, page_size + 1)
+  var lines =
+    steps.first_items(page_size).map(((number, deed)) => "Step {number}: {describe(deed)}.")
+  if steps.get(page_size) is some((older, _)) { lines.push("Older: history {older}") }
+  lines.join("\n")
+}
+
+fn describe(deed: Deed) -> Text {
+  match deed {
+    :began => "the floor's history begins"
+    :pushed(player, push) => {
+      waking = push.colony.map(colony => ", and woke the lizard of room {colony}") else ""
+      "{player} pushed out {label(push.added)}, giving up {label(push.taken)}{waking}"
+    }
+  }
+}

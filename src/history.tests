@@ -1,0 +1,31 @@
+import ./sketch { named, pushes_to_lizard }
+import ./state { halls }
+
+fn play(edit state: State, room: RoomNumber, player: Str, labels: Str) {
+  for typed in labels.words() {
+    _ = state.push(room, player, named(state.room(room).tile, typed), 1)
+  }
+}
+
+// The step number on each line of a listing, including a last line that leads to older ones.
+fn numbers(listing: Str) -> List<Int> {
+  listing.split_in(ascii_set(" :\n")).filter_map(word => word.to_int())
+}
+
+test "a waking is listed in its floor's history, and the new room's begins afresh" {
+  var state = halls()
+  play(edit state, 1, "ann", pushes_to_lizard(:slide))
+  expect list(state, 1, 99)
+    .starts_with("Step 9: ann pushed out o5, giving up o11, and woke the lizard of room 4.\n")
+  expect list(state, each(2, 4), 99) == "Step 0: the floor's history begins."
+}
+
+test "steps are listed twenty at a time, from any step back" {
+  var state = halls()
+  play(edit state, 1, "ann", "q9 k9 ".repeat(11))
+  play(edit state, 2, "bob", "q8")
+  from = each(0, 1, 19, 20, 21, 22, 23, Int.max_value())
+  (listing, top) = (list(state, 1, from), min(from, 22))
+  expect numbers(listing) == List.filled_by(min(top + 1, 21), back => top - back)
+  expect listing.ends_with(if top >= 20 { "\nOlder: history {top - 20}" } else { "begins." })
+}
