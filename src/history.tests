@@ -29,3 +29,19 @@ test "steps are listed twenty at a time, from any step back" {
   expect numbers(listing) == List.filled_by(min(top + 1, 21), back => top - back)
   expect listing.ends_with(if top >= 20 { "\nOlder: history {top - 20}" } else { "begins." })
 }
+
+test "a floor forgets all but its newest 1,000 steps, its first and those that woke a lizard" {
+  var state = halls()
+  play(edit state, 2, "bob", "q8 p11")
+  play(edit state, 1, "ann", pushes_to_lizard(:slide))
+  play(edit state, 1, "ann", "o11 {"o5 o11 ".repeat(495)}")
+  expect numbers(list(state, 1, 3)) == [3, 2, 1, 0]
+  play(edit state, 1, "ann", "o5")
+  expect numbers(list(state, 1, 3)) == [3, 2, 0]
+
+  play(edit state, 1, "ann", "o11 o5 ".repeat(10))
+  expect numbers(list(state, 1, 9_999))[0] == 1_021
+  expect numbers(list(state, 1, 23)) == [23, 22, 9, 0]
+  expect list(state, 1, 41).ends_with("\nOlder: history 9")
+  expect numbers(list(state, 2, 23)) == [2, 1, 0]
+}

@@ -4,10 +4,19 @@
 // there were histories reads as step 0. When a floor moves on, that step goes to `past_steps`.
 part of state
 
+const recent_steps = 1_000  // A floor keeps this many of its newest steps, whatever they did.
+
 pub type StepNumber = Int where 0 <= it
 
 // What was done to make a step.
 pub type Deed = began | pushed(player: Text, push: Push)
+
+fn Deed.is_kept_for_good(self) -> Bool {
+  match self {
+    :began => true
+    :pushed(_, push) => push.colony is not none
+  }
+}
 
 // A floor as it was just after a deed.
 pub data Step { tile: Tile, is_resting: Bool, deed: Deed }
@@ -16,9 +25,15 @@ pub fn Room.newest_step(self) -> Step { Step { tile: @tile, is_resting: @is_rest
 
 fn State.add_step(edit self, number: RoomNumber, step: Step) {
   was = @room(number)
-  @past_steps.put((number, was.step_number), was.newest_step())
+  step_number = was.step_number + 1
   Step { tile, is_resting, deed } = step
-  @rooms.put(number, Room { ..was, tile, is_resting, deed, step_number: was.step_number + 1 })
+  @rooms.put(number, Room { ..was, tile, is_resting, deed, step_number })
+  @past_steps.put((number, was.step_number), was.newest_step())
+
+  expired = StepNumber.of(step_number - recent_steps) else return
+  if @past_steps.get((number, expired)) is some(past) and not past.deed.is_kept_for_good() {
+    @past_steps.remove((number, expired))
+  }
 }
 
 // A floor's newest kept steps that are numbered `from` or lower, newest first.
