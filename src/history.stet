@@ -1,5 +1,6 @@
-// What players are told about a floor's past. These functions read the disk.
-import ./state { Deed, RoomNumber, State, StepNumber }
+// What players are told about a floor's past.
+import ./picture { Style }
+import ./state { Deed, MissingStep, RoomNumber, State, StepNumber }
 import ./view { label }
 
 const page_size = 20
@@ -20,5 +21,17 @@ fn describe(deed: Deed) -> Text {
       waking = push.colony.map(colony => ", and woke the lizard of room {colony}") else ""
       "{player} pushed out {label(push.added)}, giving up {label(push.taken)}{waking}"
     }
+  }
+}
+
+pub fn show(state: State, room: RoomNumber, number: StepNumber, style: Style) -> Text {
+  step = state.step(room, number) catch missing { return explain(missing) }
+  "Room {room} at step {number}.\n{picture.floor(step.tile, style)}"
+}
+
+pub fn explain(missing: MissingStep) -> Text {
+  match missing {
+    :yet_to_come(number) => "This floor has no step {number}. Try: history"
+    :forgotten(number) => "Step {number} is forgotten. Try: history"
   }
 }

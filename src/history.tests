@@ -44,4 +44,7 @@ test "a floor forgets all but its newest 1,000 steps, its first and those that w
   expect numbers(list(state, 1, 23)) == [23, 22, 9, 0]
   expect list(state, 1, 41).ends_with("\nOlder: history 9")
   expect numbers(list(state, 2, 23)) == [2, 1, 0]
+  expect show(state, 1, 21, :plain) == "Step 21 is forgotten. Try: history"
+  expect show(state, 1, 22, :plain).starts_with("Room 1 at step 22.\n")
+  expect show(state, 1, 1_022, :plain) == "This floor has no step 1022. Try: history"
 }

@@ -548,3 +548,27 @@ test "each floor lists its own accepted pushes, with who made them, even after a
     expect send("cy", "history") == "Step 0: the floor's history begins.\n"
   })
 }
+
+// The picture of a floor in a reply, with the line ending after it.
+fn picture_in(reply: Str) -> Text {
+  rows = reply.lines().filter(line => line[0] == ' ' or line[0].is_digit())
+  expect rows.size >= 20
+  "{rows.join("\n")}\n"
+}
+
+test "a step is shown as look drew it, in the player's present colors, and nothing changes" {
+  with_players("ann bob", () => {
+    square = picture_in(send("ann", "look"))
+    plain = picture_in(send("ann", "push q9"))
+    colored = picture_in(send("ann", "color on"))
+    expect send("ann", "show 1") == "Room 1 at step 1.\n{colored}"
+    now = send("bob", "push q7")
+    _ = receive("ann")
+
+    expect send("bob", "show 0") == "Room 1 at step 0.\n{square}"
+    expect send("bob", "show 01") == "Room 1 at step 1.\n{plain}"
+    expect send("bob", "show 3") == "This floor has no step 3. Try: history\n"
+    expect now.ends_with(send("bob", "look"))
+    expect receive("ann") == ""
+  })
+}

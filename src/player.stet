@@ -48,6 +48,7 @@ fn Player.carry_out(edit self, command: Command) -> Text {
     :look => @look()
     :push(label) => @push(label)
     :history(from) => read_history(state => history.list(state, here, from))
+    :show(step) => read_history(state => history.show(state, here, step, @style))
     :go(room) => @go(room)
     :rooms(from) => directory.list_rooms(database.state(), from)
     :families => directory.all_families(database.state(), here)

@@ -9,6 +9,7 @@ pub type Command =
   | look
   | push(label: Text)
   | history(from: StepNumber)
+  | show(StepNumber)
   | go(RoomNumber)
   | rooms(from: RoomNumber)
   | families
@@ -24,6 +25,7 @@ pub const help = """
   look          show the floor
   push SQUARE   grow the tile into a square beside it, as in: push q9
   history [N]   list this floor's steps, from step N back
+  show N        draw this floor as it was at step N
   go N          walk to room N
   rooms [N]     list the paved rooms, from room N on
   tree [N]      show the family tree of every floor, or of room N
@@ -50,6 +52,7 @@ pub fn parse(line: Str) -> Command? {
     ["push", label] => :push(label)
     ["history"] => :history(Int.max_value())
     ["history", from] => :history(try parse_step(from))
+    ["show", step] => :show(try parse_step(step))
     ["go", room] => :go(try parse_room(room))
     ["rooms"] => :rooms(1)
     ["rooms", from] => :rooms(try parse_room(from))
@@ -99,3 +102,4 @@ expect parse("  rooms   21 ") == :rooms(21)
 expect parse(each("rooms 0", "rooms -1", "rooms 100001", "rooms 99999999999999999999")) is none
 expect parse("history 0") == :history(0)
 expect parse(each("history x", "history -1", "history 1 2", "history 9223372036854775808")) is none
+expect parse(each("show", "show -1", "show +1", "show 1.0")) is none

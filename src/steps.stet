@@ -36,6 +36,16 @@ fn State.add_step(edit self, number: RoomNumber, step: Step) {
   }
 }
 
+// Why a floor has no step with this number.
+pub type MissingStep = yet_to_come(StepNumber) | forgotten(StepNumber)
+
+pub fn State.step(self, number: RoomNumber, step_number: StepNumber) -> Step {
+  room = @room(number)
+  if step_number > room.step_number { fail MissingStep.yet_to_come(step_number) }
+  if step_number == room.step_number { return room.newest_step() }
+  @past_steps.get((number, step_number)) else fail MissingStep.forgotten(step_number)
+}
+
 // A floor's newest kept steps that are numbered `from` or lower, newest first.
 pub fn State.steps(
   self,
