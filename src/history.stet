@@ -29,6 +29,19 @@ pub fn show(state: State, room: RoomNumber, number: StepNumber, style: Style) ->
   "Room {room} at step {number}.\n{picture.floor(step.tile, style)}"
 }
 
+// The lizard that paved a room, just as it woke.
+pub fn lizard(state: State, room: RoomNumber, style: Style) -> Text {
+  origin =
+    state.room(room).origin else return "Room {room} is a founding hall, so no lizard paved it."
+  number =
+    origin.step_number else return "The lizard of room {room} woke before floors had histories."
+  step = state.step(origin.parent, number) catch _ { panic("a waking is never forgotten") }
+  :pushed(player, _) = step.deed else panic("only a push wakes a lizard")
+  heading =
+    "The lizard of room {room} was woken by {player} in room {origin.parent}, at step {number}."
+  "{heading}\n{picture.floor(step.tile, style)}"
+}
+
 pub fn explain(missing: MissingStep) -> Text {
   match missing {
     :yet_to_come(number) => "This floor has no step {number}. Try: history"

@@ -1,5 +1,5 @@
-import ./sketch { named, pushes_to_lizard }
-import ./state { halls }
+import ./sketch { after_pushes, named, pushes_to_lizard }
+import ./state { halls, with_parents }
 
 fn play(edit state: State, room: RoomNumber, player: Str, labels: Str) {
   for typed in labels.words() {
@@ -44,7 +44,14 @@ test "a floor forgets all but its newest 1,000 steps, its first and those that w
   expect numbers(list(state, 1, 23)) == [23, 22, 9, 0]
   expect list(state, 1, 41).ends_with("\nOlder: history 9")
   expect numbers(list(state, 2, 23)) == [2, 1, 0]
+  expect lizard(state, 4, :plain).cut('\n').1
+    == picture.floor(after_pushes(:slide, pushes_to_lizard(:slide)), :plain)
   expect show(state, 1, 21, :plain) == "Step 21 is forgotten. Try: history"
   expect show(state, 1, 22, :plain).starts_with("Room 1 at step 22.\n")
   expect show(state, 1, 1_022, :plain) == "This floor has no step 1022. Try: history"
+}
+
+test "a lizard that woke before floors had histories can't be shown" {
+  expect lizard(with_parents([1]), 4, :plain)
+    == "The lizard of room 4 woke before floors had histories."
 }

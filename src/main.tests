@@ -572,3 +572,21 @@ test "a step is shown as look drew it, in the player's present colors, and nothi
     expect receive("ann") == ""
   })
 }
+
+test "a lizard is shown as it woke, from any room, after its floor has been spoiled" {
+  with_players("ann bob", () => {
+    finish = nearly_form_lizard("ann")
+    _ = receive("bob")
+    woken = picture_in(send("bob", finish))
+    _ = receive("ann")
+    colored = picture_in(send("ann", "color on"))
+    _ = send("ann", "push o11")
+    _ = send("bob", each("go 1", "go 2", "go 4"))
+    _ = receive("ann")
+    heading = "The lizard of room 4 was woken by bob in room 1, at step 9.\n"
+    expect send("bob", "lizard 4") == heading + woken
+    expect send("ann", "lizard 4") == heading + colored
+    expect send("bob", "lizard 3") == "Room 3 is a founding hall, so no lizard paved it.\n"
+    expect send("bob", "lizard 5") == "Room 5 is still empty. Try: rooms\n"
+  })
+}

@@ -49,6 +49,8 @@ fn Player.carry_out(edit self, command: Command) -> Text {
     :push(label) => @push(label)
     :history(from) => read_history(state => history.list(state, here, from))
     :show(step) => read_history(state => history.show(state, here, step, @style))
+    :lizard(room) =>
+      refuse_if_empty(room) else read_history(state => history.lizard(state, room, @style))
     :go(room) => @go(room)
     :rooms(from) => directory.list_rooms(database.state(), from)
     :families => directory.all_families(database.state(), here)

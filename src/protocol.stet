@@ -10,6 +10,7 @@ pub type Command =
   | push(label: Text)
   | history(from: StepNumber)
   | show(StepNumber)
+  | lizard(RoomNumber)
   | go(RoomNumber)
   | rooms(from: RoomNumber)
   | families
@@ -26,6 +27,7 @@ pub const help = """
   push SQUARE   grow the tile into a square beside it, as in: push q9
   history [N]   list this floor's steps, from step N back
   show N        draw this floor as it was at step N
+  lizard N      draw the lizard that paved room N, and say who woke it
   go N          walk to room N
   rooms [N]     list the paved rooms, from room N on
   tree [N]      show the family tree of every floor, or of room N
@@ -53,6 +55,7 @@ pub fn parse(line: Str) -> Command? {
     ["history"] => :history(Int.max_value())
     ["history", from] => :history(try parse_step(from))
     ["show", step] => :show(try parse_step(step))
+    ["lizard", room] => :lizard(try parse_room(room))
     ["go", room] => :go(try parse_room(room))
     ["rooms"] => :rooms(1)
     ["rooms", from] => :rooms(try parse_room(from))
@@ -103,3 +106,4 @@ expect parse(each("rooms 0", "rooms -1", "rooms 100001", "rooms 9999999999999999
 expect parse("history 0") == :history(0)
 expect parse(each("history x", "history -1", "history 1 2", "history 9223372036854775808")) is none
 expect parse(each("show", "show -1", "show +1", "show 1.0")) is none
+expect parse(each("lizard", "lizard 0", "lizard 100001")) is none

@@ -14,7 +14,12 @@ pub const max_rooms = 100_000
 pub type RoomNumber = Int where 1 <= it <= max_rooms
 
 // Where a room's lizard came from, and its outline when it woke.
-pub data Origin { parent: RoomNumber, outline: Text }
+pub data Origin {
+  parent: RoomNumber,
+  outline: Text,
+  // The parent's step that woke it, unless that was before histories.
+  step_number: StepNumber? = none,
+}
 
 pub data Room {
   tile: Tile,
@@ -247,7 +252,8 @@ pub fn State.push(edit self, number: RoomNumber, player: Str, square: Square, se
 
 fn State.colonize(edit self, parent: RoomNumber, tile: Tile, seed: u64) -> RoomNumber {
   empty_room = @rooms.size() + 1
-  origin = Origin { parent, outline: lizard.outline(tile.squares) }
+  step_number = @room(parent).step_number + 1
+  origin = Origin { parent, outline: lizard.outline(tile.squares), step_number }
   @rooms.insert(empty_room, Room { tile: lizard.variant(tile, seed), origin })
   empty_room
 }
