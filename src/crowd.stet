@@ -77,18 +77,18 @@ pub fn Badge.tell_room(self, line: Str) {
   })
 }
 
-// What's said of a push: to the player who made it, to the rest of their room, and to all others.
-pub data Announcement { pusher: Text, to_pusher: Text, to_room: Text, to_everyone: Text? = none }
+// What's said of a step: to the player who made it, to the rest of their room, and to all others.
+pub data Announcement { maker: Text, to_maker: Text, to_room: Text, to_everyone: Text? = none }
 
 pub fn announce(announcement: Announcement) {
-  Announcement { pusher, to_pusher, to_room, to_everyone } = announcement
+  Announcement { maker, to_maker, to_room, to_everyone } = announcement
   shared_state.change(Present, (crowd, tx) => {
-    // This is a reply, so it's kept however far behind the pusher is.
-    crowd.people.at_to_edit(pusher).news.text.add("{to_pusher}\n")
-    room = crowd.people.at(pusher).room
-    crowd.tell(edit tx, crowd.others_in(room, pusher), to_room, has_floor_changed: true)
+    // This is a reply, so it's kept however far behind the maker is.
+    crowd.people.at_to_edit(maker).news.text.add("{to_maker}\n")
+    room = crowd.people.at(maker).room
+    crowd.tell(edit tx, crowd.others_in(room, maker), to_room, has_floor_changed: true)
     if to_everyone is some(line) {
-      crowd.tell(edit tx, crowd.people.keys_where((other, _) => other != pusher), line)
+      crowd.tell(edit tx, crowd.people.keys_where((other, _) => other != maker), line)
     }
   })
 }
@@ -107,7 +107,7 @@ pub fn Badge.take_news(self) -> News {
   )
 }
 
-// Whether somebody else has pushed since the last call.
+// Whether somebody else has changed the floor since the last call.
 pub fn Badge.take_floor_change(self) -> Bool {
   shared_state.change(
     Present,

@@ -115,8 +115,8 @@ fn Player.push(self, label: Str) -> Text {
 
   waking = push.colony.map(colony => "* {wording.woke(room, colony)}")
   turn.announce(id, Announcement {
-    pusher: @badge.name,
-    to_pusher: wording.pushed("You", push),
+    maker: @badge.name,
+    to_maker: wording.pushed("You", push),
     to_room: "* {wording.pushed(@badge.name, push)}",
     to_everyone: waking,
   })

@@ -1,7 +1,7 @@
-// Announces pushes in the order that they were saved.
+// Announces steps in the order that they were saved.
 //
 // The store chooses that order, and when it saves several changes together, their tasks resume in
-// any other. A lock would settle it, but then each push would need a save and a redraw of its own,
+// any other. A lock would settle it, but then each step would need a save and a redraw of its own,
 // which a full hall can't keep up with.
 import tasks
 import ./crowd { Announcement }
@@ -14,15 +14,15 @@ pub shared port Turns = Line { join, mark_saved, take_next, has, leave }
 // after this save, but any before that may turn out to have come first.
 data Saved { number: Int, id: Text, first_later: Int, announcement: Announcement }
 
-// The pushes that have yet to be announced. `saving` has the numbers of their turns.
+// The steps that have yet to be announced. `saving` has the numbers of their turns.
 pub type Line { saving: List<Int> = [], saved: List<Saved> = [], next_number: Int = 0 }
 
 pub fn Line.new() -> Line { Line {} }
 
-// A push takes this before it's saved. If it fails, dropping this lets the others go ahead.
+// A step takes this before it's saved. If it fails, dropping this lets the others go ahead.
 pub unique type Turn { number: Int } cleanup end(number)
 
-// Returns once the push has been announced, or at a shutdown.
+// Returns once the step has been announced, or at a shutdown.
 pub fn Turn.announce(self, id: Str, announcement: Announcement) {
   Turns.mark_saved(@number, id, announcement)
   announce_due()
@@ -34,7 +34,7 @@ fn end(number: Int) {
   announce_due()
 }
 
-// This never waits, so a watcher hears all of these pushes before the floor is redrawn.
+// This never waits, so a watcher hears all of these steps before the floor is redrawn.
 fn announce_due() {
   while Turns.take_next() is some(announcement) { crowd.announce(announcement) }
 }
@@ -51,18 +51,18 @@ fn Line.mark_saved(edit self, number: Int, id: Str, announcement: Announcement) 
   @saved.push(Saved { number, id, first_later: @next_number, announcement })
 }
 
-// Removes the earliest saved push, unless one that's still being saved may have come before it.
+// Removes the earliest saved step, unless one that's still being saved may have come before it.
 fn Line.take_next(edit self) -> Announcement? {
-  earliest = try @saved.find_min_by(push => push.id[..])
+  earliest = try @saved.find_min_by(step => step.id[..])
   if @saving.any(number => number < @saved[earliest].first_later) { return none }
   Saved { number, announcement, .. } = @saved.swap_remove(earliest)
   announced.derive(number).wake_all()
   announcement
 }
 
-fn Line.has(self, number: Int) -> Bool { @saved.any(push => push.number == number) }
+fn Line.has(self, number: Int) -> Bool { @saved.any(step => step.number == number) }
 
 fn Line.leave(edit self, number: Int) {
   @saving.retain(other => other != number)
-  @saved.retain(push => push.number != number)
+  @saved.retain(step => step.number != number)
 }

@@ -16,7 +16,7 @@ fn play(name: Str, timing: Timing) -> Text? {
   id = Clock.now().ms().zero_pad(20)
   pause(timing.resumes)
   if timing.is_refused { return none }
-  turn.announce(id, Announcement { pusher: name, to_pusher: "You pushed", to_room: id })
+  turn.announce(id, Announcement { maker: name, to_maker: "You pushed", to_room: id })
   expect badge.take_news().text.count("You pushed") == 1
   id
 }
@@ -31,7 +31,7 @@ test "each saved push is announced once, in the order of the saves" (timings: [T
 test "a player who has fallen behind is still told that their own push worked" {
   (ann, bob) = (enter("ann"), enter("bob"))
   for _ in 0..20 { bob.tell_room("s".repeat(1_000)) }
-  Turns.join().announce("1", Announcement { pusher: "ann", to_pusher: "You pushed", to_room: "" })
+  Turns.join().announce("1", Announcement { maker: "ann", to_maker: "You pushed", to_room: "" })
   news = ann.take_news()
   expect news.is_incomplete and news.text.ends_with("\nYou pushed\n")
 }
