@@ -21,6 +21,7 @@ fn describe(deed: Deed) -> Text {
       waking = push.colony.map(colony => ", and woke the lizard of room {colony}") else ""
       "{player} pushed out {label(push.added)}, giving up {label(push.taken)}{waking}"
     }
+    :restored(player, number) => "{player} restored step {number}"
   }
 }
 

@@ -590,3 +590,59 @@ test "a lizard is shown as it woke, from any room, after its floor has been spoi
     expect send("bob", "lizard 5") == "Room 5 is still empty. Try: rooms\n"
   })
 }
+
+// ## Restoring
+
+test "a restore is heard in its room, redrawn for watchers, and can be undone" {
+  with_players("ann bob cy dee", () => {
+    square = send("ann", "look")
+    _ = send("cy", "watch off")
+    _ = send("dee", "go 2")
+    _ = send("ann", "push q9")
+    toe = send("ann", "look")
+    for player in ["bob", "cy"] { _ = receive(player) }
+
+    expect send("bob", "restore 0") == "You restored step 0.\n{square}"
+    expect receive("ann") == "* bob restored step 0.\n{square}"
+    expect receive("cy") == "* bob restored step 0.\n"
+    expect receive("dee") == ""
+    expect send("ann", "restore 1") == "You restored step 1.\n{toe}"
+    expect send("ann", "history")
+      .starts_with("Step 3: ann restored step 1.\nStep 2: bob restored step 0.\n")
+  })
+}
+
+test "a restore that's refused or can't be saved is no step, and nobody hears of it" {
+  with_players("ann bob", () => {
+    _ = send("ann", "push q9")
+    _ = receive("bob")
+    (floor, listing) = (send("ann", "look"), send("ann", "history"))
+    expect send("ann", "restore 1") == "Refused: the floor has that shape already.\n"
+    expect send("ann", "restore 2") == "This floor has no step 2. Try: history\n"
+    set_disk_fault(:full)
+    expect send("ann", "restore 0")
+      == "That restore couldn't be saved, so nothing changed. Try again later.\n"
+    expect send("ann", "look") == floor and send("ann", "history") == listing
+    expect receive("bob") == ""
+    set_disk_fault(:ok)
+    scenarios.wait(1s)  // The store first has to set its reserve of disk space aside again.
+    expect send("ann", "restore 0").starts_with("You restored step 0.")
+    expect send("ann", "history") == "Step 2: ann restored step 0.\n{listing}"
+  })
+}
+
+test "a restore whose save may have failed says so" {
+  with_players("ann", () => {
+    _ = send("ann", "push q9")
+    set_disk_fault(:error)
+    expect send("ann", "restore 0")
+      == "That restore may or may not have been saved. Look before you try again.\n"
+  })
+}
+
+test "help lists the commands for histories" {
+  with_players("ann", () => {
+    expect send("ann", "help")
+      .contains(each("\nhistory [N] ", "\nshow N ", "\nrestore N ", "\nlizard N "))
+  })
+}

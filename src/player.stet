@@ -8,7 +8,7 @@ import ./directory
 import ./history
 import ./picture { Style }
 import ./protocol { Command }
-import ./state { database, RoomNumber, State }
+import ./state { database, MissingStep, RoomNumber, SameShape, State, StepNumber }
 import ./tile { Refusal }
 import ./turns { Turns }
 import ./view
@@ -49,6 +49,7 @@ fn Player.carry_out(edit self, command: Command) -> Text {
     :push(label) => @push(label)
     :history(from) => read_history(state => history.list(state, here, from))
     :show(step) => read_history(state => history.show(state, here, step, @style))
+    :restore(step) => @restore(step)
     :lizard(room) =>
       refuse_if_empty(room) else read_history(state => history.lizard(state, room, @style))
     :go(room) => @go(room)
@@ -109,7 +110,7 @@ fn Player.push(self, label: Str) -> Text {
   ) catch e {
     return match e {
       Refusal(refusal) => wording.refused(square, refusal, @style)
-      error.Error(failure) => report_unsaved(failure)
+      error.Error(failure) => report_unsaved("push", failure)
     }
   }
 
@@ -126,11 +127,34 @@ fn Player.push(self, label: Str) -> Text {
   if waking is some(line) { "{reply}\n{line}" } else { reply }
 }
 
-fn report_unsaved(failure: error.Error) -> Text {
-  Log.line("can't save a push: {failure}")
+fn Player.restore(self, step: StepNumber) -> Text {
+  room = @badge.room()
+  turn = Turns.join()
+  id = database.change(rules.no_caller(), (state, tx) => {
+    state.restore(room, @badge.name, step)
+    tx.new_id()
+  }) catch e {
+    return match e {
+      MissingStep(missing) => history.explain(missing)
+      SameShape(_) => "Refused: the floor has that shape already."
+      error.Error(failure) => report_unsaved("restore", failure)
+    }
+  }
+
+  turn.announce(id, Announcement {
+    maker: @badge.name,
+    to_maker: "You restored step {step}.",
+    to_room: "* {@badge.name} restored step {step}.",
+  })
+
+  @take_news() + @look()
+}
+
+fn report_unsaved(action: Literal, failure: error.Error) -> Text {
+  Log.line("can't save a {action}: {failure}")
   if failure.had_no_effect() {
-    "That push couldn't be saved, so nothing changed. Try again later."
+    "That {action} couldn't be saved, so nothing changed. Try again later."
   } else {
-    "That push may or may not have been saved. Look before you try again."
+    "That {action} may or may not have been saved. Look before you try again."
   }
 }

@@ -10,6 +10,7 @@ pub type Command =
   | push(label: Text)
   | history(from: StepNumber)
   | show(StepNumber)
+  | restore(StepNumber)
   | lizard(RoomNumber)
   | go(RoomNumber)
   | rooms(from: RoomNumber)
@@ -27,6 +28,7 @@ pub const help = """
   push SQUARE   grow the tile into a square beside it, as in: push q9
   history [N]   list this floor's steps, from step N back
   show N        draw this floor as it was at step N
+  restore N     put this floor back as it was at step N, for everyone
   lizard N      draw the lizard that paved room N, and say who woke it
   go N          walk to room N
   rooms [N]     list the paved rooms, from room N on
@@ -55,6 +57,7 @@ pub fn parse(line: Str) -> Command? {
     ["history"] => :history(Int.max_value())
     ["history", from] => :history(try parse_step(from))
     ["show", step] => :show(try parse_step(step))
+    ["restore", step] => :restore(try parse_step(step))
     ["lizard", room] => :lizard(try parse_room(room))
     ["go", room] => :go(try parse_room(room))
     ["rooms"] => :rooms(1)
@@ -105,5 +108,5 @@ expect parse("  rooms   21 ") == :rooms(21)
 expect parse(each("rooms 0", "rooms -1", "rooms 100001", "rooms 99999999999999999999")) is none
 expect parse("history 0") == :history(0)
 expect parse(each("history x", "history -1", "history 1 2", "history 9223372036854775808")) is none
-expect parse(each("show", "show -1", "show +1", "show 1.0")) is none
+expect parse(each("show", "show -1", "show +1", "show 1.0", "restore", "restore x")) is none
 expect parse(each("lizard", "lizard 0", "lizard 100001")) is none

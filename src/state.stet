@@ -24,7 +24,7 @@ pub data Origin {
 pub data Room {
   tile: Tile,
   origin: Origin? = none,    // A founding hall has none.
-  is_resting: Bool = false,  // A lizard has left, and the tile has been well-formed ever since.
+  is_resting: Bool = false,  // A lizard has left, and no push has unmade the tile since.
   step_number: StepNumber = 0,
   deed: Deed = :began,
 }

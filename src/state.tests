@@ -144,3 +144,35 @@ test "the store refuses to lose a floor or to rewrite the family tree" {
   expect not is_allowed(state => state.rooms.put(5, child_of(2, :slide)))
   expect not is_allowed(state => state.rooms.put(5, Room { tile: Tile(:slide) }))
 }
+
+test "a restore brings back a step's squares and its rest, and never wakes a lizard" {
+  var state = halls()
+  expect state.play(1, "{pushes_to_lizard(:slide)} t8 n8 o11 o5") == [4]
+  colony = state.room(4)
+
+  // Step 10 is a new lizard on a resting floor. Steps 9 and 13 have the same squares.
+  restores: List<(Int, Readiness)> = [
+    (10, :resting),
+    (13, :twin_of(4)),
+    (0, :unformed),
+    (9, :resting),
+  ]
+  for (step, readiness) in restores {
+    state.restore(1, "bob", step)
+    expect state.room(1).tile == state.step(1, step).tile
+    expect state.readiness(state.room(1)) == readiness
+  }
+
+  expect state.restore(1, "bob", each(9, 13, 17)) fails SameShape {}
+  expect state.room(1).is_resting and state.room(1).step_number == 17
+  expect state.rooms.size() == 4 and state.room(4) == colony
+}
+
+test "a variant that's restored to its well-formed birth stirs again, but doesn't wake" {
+  var state = halls()
+  tile = after_pushes(:slide, pushes_to_lizard(:slide))
+  state.rooms.insert(4, Room { ..child_of(1, :slide), tile })
+  expect state.play(4, "o11") == []
+  state.restore(4, "bob", 0)
+  expect state.readiness(state.room(4)) == :ready and state.rooms.size() == 4
+}

@@ -9,12 +9,16 @@ const recent_steps = 1_000  // A floor keeps this many of its newest steps, what
 pub type StepNumber = Int where 0 <= it
 
 // What was done to make a step.
-pub type Deed = began | pushed(player: Text, push: Push)
+pub type Deed =
+  | began
+  | pushed(player: Text, push: Push)
+  | restored(player: Text, step_number: StepNumber)
 
 fn Deed.is_kept_for_good(self) -> Bool {
   match self {
     :began => true
     :pushed(_, push) => push.colony is not none
+    :restored(_, _) => false
   }
 }
 
@@ -63,4 +67,13 @@ pub fn State.steps(
   if room.step_number <= from { found.insert(0, (room.step_number, room.deed)) }
   found.truncate(count)
   found
+}
+
+// The floor has just the squares that a restore would give it.
+pub data SameShape {}
+
+pub fn State.restore(edit self, number: RoomNumber, player: Str, step_number: StepNumber) {
+  step = @step(number, step_number)
+  if step.tile.squares == @room(number).tile.squares { fail SameShape {} }
+  @add_step(number, Step { ..step, deed: :restored(player, step_number) })
 }
