@@ -33,6 +33,7 @@ None. The owner has settled the earlier ones, and the answers are among the othe
 - `history` lists 20 kept steps, newest first, and gives the command for older ones if any remain.
 - `show` and `lizard` print a line and then the step's picture, without the heading and caption that `look` has. They use the labels of that time, and the player's present color setting.
 - A restore brings back a step's squares, and the floor rests exactly if it did then. It never wakes a lizard, calls one back or changes another room. It's refused if the floor has just those squares already, even if only one of the two was resting.
+- If a restore takes a square out of view just as somebody pushes it, they're told that it isn't in view.
 - If a history can't be read, the player is told so. After the disk has been full, pushes and restores may go on failing for a second once there's room.
 - Floors aren't checked for splits or holes as they load.
 - Everyone starts in room 1. Speech, pushes and restores are heard in the room, and a waking is heard everywhere.

@@ -141,6 +141,14 @@ test "a push that can't be saved says so, and isn't shown" {
   })
 }
 
+test "a label that's out of view gets its usual answer while the disk is failing" {
+  with_players("ann", () => {
+    set_disk_fault(each(:full, :error))
+    expect send("ann", "push q9").contains("saved")
+    expect send("ann", "push q99").starts_with("No square in view has that label.")
+  })
+}
+
 test "a confirmed push survives a power failure" {
   with_players("ann", () => {
     _ = send("ann", "push q9")
@@ -637,6 +645,22 @@ test "a restore whose save may have failed says so" {
     set_disk_fault(:error)
     expect send("ann", "restore 0")
       == "That restore may or may not have been saved. Look before you try again.\n"
+  })
+}
+
+test "a push is turned away if a restore has just taken its square out of view" {
+  with_players("ann bob", () => {
+    _ = send("bob", "watch off")
+    for row in "6 5 4 3 2 1 99 98".words() {
+      for column in "k l m n o p".words() {
+        expect send("ann", "push {column}{row}").starts_with("You pushed out")
+      }
+    }
+
+    _ = receive("bob")
+    set_disk_fault(:slow(2s))
+    _ = write_bytes("ann", "restore 0\n", 100ms)
+    expect send("bob", "push k97").contains("No square in view has that label.")
   })
 }
 

@@ -15,6 +15,7 @@ import ./view
 import ./wording
 
 const entrance = 1
+const out_of_view = "No square in view has that label. Give a letter and a number, as in: push q9"
 
 pub unique type Player {
   pub readonly badge: Badge,
@@ -97,18 +98,22 @@ fn Player.go(edit self, room: RoomNumber) -> Text {
   @look()
 }
 
+type ViewMoved {}
+
 fn Player.push(self, label: Str) -> Text {
   room = @badge.room()
-  square = view.find(database.state().room(room).tile.squares, label)
-    else return "No square in view has that label. Give a letter and a number, as in: push q9"
+  square = view.find(database.state().room(room).tile.squares, label) else return out_of_view
 
   seed = u64(Random.below(Int.max_value()))
   turn = Turns.join()
-  (push, id) = database.change(
-    rules.no_caller(),
-    (state, tx) => (state.push(room, @badge.name, square, seed), tx.new_id()),
-  ) catch e {
+  (push, id) = database.change(rules.no_caller(), (state, tx) => {
+    // A restore may just have moved the tile any distance, and a refusal would draw all that's
+    // between.
+    if not view.around(state.room(room).tile.squares).has(square) { fail ViewMoved {} }
+    (state.push(room, @badge.name, square, seed), tx.new_id())
+  }) catch e {
     return match e {
+      ViewMoved(_) => out_of_view
       Refusal(refusal) => wording.refused(square, refusal, @style)
       error.Error(failure) => report_unsaved("push", failure)
     }
