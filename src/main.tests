@@ -16,7 +16,7 @@ fn send(player: Str, line: Str) -> Text {
 
 fn receive(player: Str) -> Text { write_bytes(player, "", 1s).bytes().utf8_lossy() }
 
-fn join(player: Str) { expect send(player, player).contains("Room 1, Amber Gecko") }
+pub fn join(player: Str) { expect send(player, player).contains("Room 1, Amber Gecko") }
 
 // Starts with these players in room 1, and nothing left for them to read.
 fn with_players(players: Str, scenario: fn()) {
@@ -558,7 +558,7 @@ test "each floor lists its own accepted pushes, with who made them, even after a
 }
 
 // The picture of a floor in a reply, with the line ending after it.
-fn picture_in(reply: Str) -> Text {
+pub fn picture_in(reply: Str) -> Text {
   rows = reply.lines().filter(line => line[0] == ' ' or line[0].is_digit())
   expect rows.size >= 20
   "{rows.join("\n")}\n"
@@ -668,5 +668,112 @@ test "help lists the commands for histories" {
   with_players("ann", () => {
     expect send("ann", "help")
       .contains(each("\nhistory [N] ", "\nshow N ", "\nrestore N ", "\nlizard N "))
+  })
+}
+
+// ## A floor's whole story
+
+const unformed = "\nBody: 22 squares (needs 12). Limbs @@: 4 (needs 5).\n"
+const resting = "\nThis floor's lizard has left. To wake another, unmake it and form a new one.\n"
+const first_step = "Step 0: the floor's history begins.\n"
+
+// The reply alone, without any news from before it.
+pub fn ask(player: Str, line: Str) -> Text {
+  _ = receive(player)
+  send(player, line)
+}
+
+fn listed_steps(listing: Str) -> List<Int> {
+  listing.lines().filter_map(line => line.strip_prefix("Step ")?.cut(':').0.to_int())
+}
+
+// These are the eight cases that the owner gave for histories.
+test "a lizard is woken, spoiled, restored, and still seen a thousand steps later" {
+  set_time_limit(120s)
+  with_players("ann bob", () => {
+    square = picture_in(ask("ann", "look"))
+    woken = picture_in(ask("ann", nearly_form_lizard("ann")))
+    expect ask("ann", "push a1").starts_with("Refused")
+    listing = ask("ann", "history")
+    lines = listing.lines()
+    expect lines.size == 10 and listing.ends_with(first_step)
+    expect lines[0] == "Step 9: ann pushed out o5, giving up o11, and woke the lizard of room 4."
+    expect lines[8] == "Step 1: ann pushed out q8, giving up k8."
+    colony = ask("ann", "go 4")
+    expect ask("ann", "history") == first_step
+    _ = ask("ann", "go 1")
+
+    // Bob spoils it.
+    _ = ask("bob", "push o11")
+    expect ask("bob", "history").starts_with("Step 10: bob pushed out o11, giving up o5.\n")
+    expect ask("bob", "show 9") == "Room 1 at step 9.\n{woken}"
+    expect ask("bob", "look").ends_with(unformed)
+    _ = ask("bob", "go 2")
+    first_lizard = "The lizard of room 4 was woken by ann in room 1, at step 9.\n{woken}"
+    expect ask("bob", "lizard 4") == first_lizard
+
+    // He puts it back.
+    _ = ask("bob", "go 1")
+    _ = receive("ann")
+    reply = ask("bob", "restore 9")
+    expect reply.starts_with("You restored step 9.\nRoom 1") and reply.ends_with(resting)
+    expect receive("ann").starts_with("* bob restored step 9.\n")
+    expect ask("bob", "restore 9") == "Refused: the floor has that shape already.\n"
+    expect ask("bob", "history").starts_with("Step 11: bob restored step 9.\n")
+
+    // A new shape on a resting floor doesn't wake when it's restored.
+    expect ask("ann", "push t8").ends_with(resting)
+    _ = ask("ann", "restore 0")
+    expect ask("ann", "restore 12").ends_with(resting)
+    expect listed_steps(ask("ann", "history"))[0] == 14
+    expect ask("ann", "rooms").ends_with("\n4 rooms are paved.\n")
+
+    // A push after a restore wakes one as usual.
+    expect ask("ann", "restore 8").ends_with(unformed)
+    _ = ask("ann", "push q5")
+    expect ask("ann", "history")
+      .starts_with("Step 16: ann pushed out q5, giving up k11, and woke the lizard of room 5.\n")
+    expect ask("bob", "go 4") == colony
+
+    questions = ["history", "show 12", "lizard 4", "lizard 5"]
+    answers = questions.map(question => ask("ann", question))
+    scenarios.kill()
+    start([])
+    scenarios.close("ann")
+    join("ann")
+    expect questions.map(question => ask("ann", question)) == answers
+
+    for line in ["show 17", "restore 17"] {
+      expect ask("ann", line) == "This floor has no step 17. Try: history\n"
+    }
+
+    expect ask("ann", "history 99") == answers[0]
+    for line in ["restore", "show -1", "history x"] {
+      expect ask("ann", line) == "I didn't follow that. Try: help\n"
+    }
+
+    expect ask("ann", "lizard 3") == "Room 3 is a founding hall, so no lizard paved it.\n"
+    expect ask("ann", "lizard 6") == "Room 6 is still empty. Try: rooms\n"
+
+    // A thousand steps go by.
+    for _ in 0..500 {
+      for step in [0, 9] {
+        expect send("ann", "restore {step}").starts_with("You restored")
+      }
+    }
+
+    newest = ask("ann", "history")
+    expect listed_steps(newest) == List.filled_by(20, back => 1_016 - back)
+    expect newest.ends_with("\nOlder: history 996\n")
+    oldest = ask("ann", "history 18")
+    expect listed_steps(oldest) == [18, 17, 16, 9, 0] and oldest.ends_with(first_step)
+    for line in ["show 15", "restore 15"] {
+      expect ask("ann", line) == "Step 15 is forgotten. Try: history\n"
+    }
+
+    expect ask("ann", "lizard 4") == first_lizard
+    expect ask("ann", "restore 17").starts_with("You restored step 17.\n")
+    expect ask("ann", "show 17") == "Step 17 is forgotten. Try: history\n"
+    expect ask("ann", "show 1017") == "Room 1 at step 1017.\n{square}"
   })
 }
