@@ -1,5 +1,8 @@
-import ./sketch { after_pushes, named, pushes_to_lizard }
+import random
+import ./anatomy
+import ./sketch { after_pushes, is_same_shape, named, pushes_to_lizard }
 import ./state { halls, with_parents }
+import ./tile { Tile }
 
 fn play(edit state: State, room: RoomNumber, player: Str, labels: Str) {
   for typed in labels.words() {
@@ -54,4 +57,113 @@ test "a floor forgets all but its newest 1,000 steps, its first and those that w
 test "a lizard that woke before floors had histories can't be shown" {
   expect lizard(with_parents([1]), 4, :plain)
     == "The lizard of room 4 woke before floors had histories."
+}
+
+// ## A plain model
+// It has every step that room 1 has ever had, and works out which are kept only when it's asked.
+
+data Snapshot { tile: Tile, is_resting: Bool, words: Text, has_woken: Bool = false }
+type Model { steps: List<Snapshot> }
+
+fn Model.now(self) -> Snapshot { @steps[@steps.size - 1] }
+
+fn Model.keeps(self, number: Int) -> Bool {
+  number < @steps.size
+    and (number == 0 or number >= @steps.size - 1_000 or @steps[number].has_woken)
+}
+
+fn Model.push(edit self, player: Str, typed: Str) -> Bool {
+  was = @now()
+  square = named(was.tile, typed)
+  tile = was.tile.pushed(square) catch _ { return false }
+  taken = was.tile.squares.filter(own => not tile.squares.has(own))[0]
+  is_lizard = anatomy.of(tile.squares).is_lizard()
+  woken = @steps.filter_map(step => if step.has_woken { step.tile } else { none })
+  has_woken = is_lizard
+    and not was.is_resting
+    and not woken.any(other => is_same_shape(tile.squares, other.squares))
+  var words = "{player} pushed out {typed}, giving up {label(taken)}"
+  if has_woken { words.add(", and woke the lizard of room {4 + woken.size}") }
+  is_resting = has_woken or (was.is_resting and is_lizard)
+  @steps.push(Snapshot { tile, is_resting, words, has_woken })
+  true
+}
+
+fn Model.restore(edit self, player: Str, number: Int) -> Bool {
+  if not @keeps(number) { return false }
+  step = @steps[number]
+  if Set.of(step.tile.squares) == Set.of(@now().tile.squares) { return false }
+  @steps.push(Snapshot { ..step, words: "{player} restored step {number}", has_woken: false })
+  true
+}
+
+fn Model.list(self, from: Int) -> Text {
+  var lines = List<Text>()
+  for number in reverse 0..=from {
+    if not @keeps(number) { continue }
+    if lines.size == 20 { return "{lines.join("\n")}\nOlder: history {number}" }
+    lines.push("Step {number}: {@steps[number].words}.")
+  }
+
+  lines.join("\n")
+}
+
+fn Model.show(self, number: Int) -> Text {
+  if number >= @steps.size { return "This floor has no step {number}. Try: history" }
+  if not @keeps(number) { return "Step {number} is forgotten. Try: history" }
+  "Room 1 at step {number}.\n{picture.floor(@steps[number].tile, :plain)}"
+}
+
+test "a long history of random pushes and restores agrees with a plain list" {
+  set_time_limit(120s)
+  var state = halls(), rng = random.new(each(1, 2, 3))
+  paved = Snapshot { tile: Tile(:slide), is_resting: false, words: "the floor's history begins" }
+  var model = Model { steps: [paved] }
+  play(edit state, 1, "ann", pushes_to_lizard(:slide))
+  for typed in pushes_to_lizard(:slide).words() { expect model.push("ann", typed) }
+
+  toes = ["o5", "o11", "q5", "k11", "s8", "m8", "n5", "n11", "t8", "n8", "a1"]
+  while model.steps.size < 1_300 {
+    player = "player{rng.below(3)}"
+
+    // These favor the first lizard, the newest steps and the edge of what's kept.
+    near = [9, model.steps.size, model.steps.size - 1_000, rng.below(model.steps.size)]
+    number = max(near[rng.below(4)] + rng.below(5) - 2, 0)
+    if rng.below(4) == 0 {
+      is_accepted = {
+        state.restore(1, player, number)
+        true
+      } catch _ {
+        false
+      }
+
+      expect is_accepted == model.restore(player, number)
+      expect show(state, 1, number, :plain) == model.show(number)
+    } else {
+      typed = toes[rng.below(toes.size)]
+      is_accepted = {
+        play(edit state, 1, player, typed)
+        true
+      } catch _ {
+        false
+      }
+
+      expect is_accepted == model.push(player, typed)
+    }
+
+    expect state.room(1).tile == model.now().tile
+    expect state.room(1).is_resting == model.now().is_resting
+    expect list(state, 1, number) == model.list(number)
+  }
+
+  var colony = 3
+  for number, step in model.steps {
+    if not step.has_woken { continue }
+    colony += 1
+    (player, _) = step.words.cut(' ')
+    heading = "The lizard of room {colony} was woken by {player} in room 1, at step {number}."
+    expect lizard(state, colony, :plain) == "{heading}\n{picture.floor(step.tile, :plain)}"
+  }
+
+  expect state.rooms.size() == colony and colony > 5
 }
