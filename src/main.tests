@@ -220,6 +220,7 @@ test "whatever fails, a push and its lizard are saved together, and kept if they
     listing = send("reader", "rooms")
     if send("reader", "look").contains("This floor's lizard has left.") {
       expect listing.ends_with("\n4 rooms are paved.\n")
+      expect send("reader", "lizard 4").ends_with(picture_in(send("reader", "look")))
       expect not reply.contains("nothing changed")
     } else {
       expect listing.ends_with("\n3 rooms are paved.\n")
@@ -668,6 +669,97 @@ test "help lists the commands for histories" {
   with_players("ann", () => {
     expect send("ann", "help")
       .contains(each("\nhistory [N] ", "\nshow N ", "\nrestore N ", "\nlizard N "))
+  })
+}
+
+// The pushes and restores that a player heard of, oldest first, as in "ann restored step 0".
+fn deeds_heard(player: Str, heard: Str) -> List<Text> {
+  heard.lines().filter_map(line => deed_in(line.replace("You ", "{player} ").trim_prefix("* ")))
+}
+
+// The same for those in room 1's history, which has to fit on one page.
+fn deeds_listed(player: Str) -> List<Text> {
+  listing = ask(player, "history")
+  deeds = listing.lines().filter_map(line => deed_in(try line.cut_text(": ").1)).reversed()
+  expect listed_steps(listing) == List.filled_by(deeds.size + 1, back => deeds.size - back)
+  expect ask(player, "show {deeds.size}").ends_with(picture_in(ask(player, "look")))
+  deeds
+}
+
+fn deed_in(line: Str) -> Text? {
+  if not line.contains(" pushed out ") and not line.contains(" restored step ") { return none }
+  line.cut(',').0.trim_suffix(".")
+}
+
+const rival_lines = [
+  "push q9", "push k9", "push q7", "restore 0", "restore 1", "restore 2", "history",
+]
+
+type Rival { player: PlayerNumber, line: u8, pause_ms: u8 }
+
+test "whatever players do while steps are being saved, all hear them as the history lists them" (
+  rivals: [Rival; 16],
+) {
+  with_players("player0 player1 player2", () => {
+    set_disk_fault(:slow(200ms))
+    var heard = List.filled(3, Text(""))
+    for Rival { player, line, pause_ms } in rivals {
+      typed = rival_lines[line % rival_lines.size]
+      reply = write_bytes("player{player}", "{typed}\n", Duration.from_ms(1 + Int(pause_ms)))
+      heard[player].add(reply.bytes().utf8_lossy())
+    }
+
+    scenarios.wait(10s)
+    for player in 0..3 { heard[player].add(receive("player{player}")) }
+    power_loss()
+    start([])
+    join("reader")
+    listed = deeds_listed("reader")
+    for player in 0..3 {
+      news = heard[player].lines().filter(line => not line.starts_with("Step ")).join("\n")
+      expect deeds_heard("player{player}", news) == listed
+    }
+  })
+}
+
+test "when two restore the same step as a third pushes, all hear what the history lists" {
+  players = ["ann", "bob", "cy"]
+  with_players(players.join(" "), () => {
+    _ = send("ann", "push q9")
+    for player in players { _ = receive(player) }
+    heard = simulate(
+      only: [],
+      () => tasks.map_index(3, i => send(players[i], ["restore 0", "restore 0", "push q7"][i])),
+    )
+    stories = List.filled_by(3, i => deeds_heard(players[i], heard[i] + receive(players[i])))
+    listed = deeds_listed("ann")
+    for story in stories { expect story == listed[1..] }
+
+    // The second restore is accepted only if the push came between the two.
+    kinds = listed.map(deed => if deed.contains("restored") { "restore" } else { "push" }).join(" ")
+    expect ["push push restore", "push restore push", "push restore push restore"].has(kinds)
+  })
+}
+
+test "whatever fails, a restore is one step or none, and is kept if it was confirmed" {
+  with_players("ann", () => {
+    square = send("ann", "look")
+    toe = picture_in(send("ann", "push q9"))
+    reply = simulate(() => send("ann", "restore 0"))
+
+    // If the connection was reset, a slow save could otherwise land between the reads.
+    scenarios.wait(10s)
+    join("reader")
+    listed = deeds_listed("reader")
+    if ask("reader", "look") == square {
+      expect listed == ["ann pushed out q9", "ann restored step 0"]
+      expect not reply.contains("nothing changed")
+    } else {
+      expect listed == ["ann pushed out q9"]
+      expect not reply.contains("You restored")
+    }
+
+    expect ask("reader", "show 1") == "Room 1 at step 1.\n{toe}"
   })
 }
 
