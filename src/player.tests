@@ -1,0 +1,37 @@
+import system { FakeDisk }
+import tasks
+import server/saved_state
+import server/saved_state_disk
+import ./grid
+
+with Turns = turns.Line(),
+  crowd.Present = crowd.new(),
+  Fs, Disk, FileInfo, FileControl = FakeDisk.new()
+
+test "a step that can't be read isn't taken for a forgotten one" {
+  var opened = saved_state_disk.open_in(database, "data")
+  with saved_state.Store = edit opened {
+    database.change(rules.no_caller(), (state, _) => {
+      state.pave_halls()
+      for y in 1..3 { _ = state.push(3, "ann", grid.Square { x: 6, y }, 1) }
+    })
+  }
+
+  opened.fail_reads("\u{3}")  // This byte is in the key of each of room 3's steps.
+  with saved_state.Store = edit opened {
+    // The listener contains each player's task in the same way.
+    tasks.isolated(() => {
+      var ann = Player.join("ann") else panic("the name is free")
+      _ = ann.run(:go(3))
+      expect ann.run(each(Command.show(1), Command.history(9)))
+        == "That history couldn't be read. Try again later."
+      expect ann.run(:restore(1))
+        == "That restore couldn't be saved, so nothing changed. Try again later."
+      expect database.state().room(3).step_number == 2
+
+      // Other floors carry on.
+      _ = ann.run(:go(2))
+      expect ann.run(:push("q8")).starts_with("You pushed out q8")
+    })
+  }
+}
