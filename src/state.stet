@@ -54,11 +54,14 @@ pub const database = saved_state.Database<State>.new()
 
 pub fn State.new() -> State { State {} }
 
-// Every floor's tile is one piece with no holes.
+// Every floor's tile is one piece with no holes, and so is each one that it could be restored to.
 spec fn State.is_whole(self) -> Bool {
-  every number: RoomNumber {
+  (every number: RoomNumber {
     if @rooms.row(number) is some(room) { room.tile.is_whole() }
-  }
+  })
+    and every key: (RoomNumber, StepNumber) {
+      if @past_steps.row(key) is some(step) { step.tile.is_whole() }
+    }
 }
 
 // The paved rooms are numbered from 1, and none is skipped.

@@ -74,6 +74,8 @@ pub data SameShape {}
 
 pub fn State.restore(edit self, number: RoomNumber, player: Str, step_number: StepNumber) {
   step = @step(number, step_number)
-  if step.tile.squares == @room(number).tile.squares { fail SameShape {} }
+  now = @room(number).tile
+  if step.tile.pattern != now.pattern { panic("a floor keeps its pattern") }
+  if step.tile.squares == now.squares { fail SameShape {} }
   @add_step(number, Step { ..step, deed: :restored(player, step_number) })
 }
