@@ -96,6 +96,7 @@ spec fn State.has_no_twins(self) -> Bool {
 // These are true at first, and `rules` has every change keep them true.
 pub proof fn new_state_is_valid() {
   claim State().is_whole() and State().is_in_order() and State().has_no_twins()
+  claim State().keeps_right_steps() and State().has_every_waking()
 }
 
 // Apart from the founding halls, a change paves at most one room, and only from a well-formed
@@ -136,6 +137,10 @@ pub State is saved_state.Stored {
       proved require if before.is_in_order() { after.is_in_order() }
       proved require if before.has_no_twins() { after.has_no_twins() }
       proved require grows_by_one_lizard(before, after)
+      proved require if before.keeps_right_steps() { after.keeps_right_steps() }
+      proved require if before.has_every_waking() { after.has_every_waking() }
+      proved require keeps_the_past(before, after)
+      proved require takes_one_step(before, after)
     }
   }
 }
@@ -222,6 +227,14 @@ pub fn State.push(edit self, number: RoomNumber, player: Str, square: Square, se
     @room(number).is_resting
       == (result.colony is not none
         or (was.is_resting and is_well_formed(@room(number).tile.squares)))
+  }
+
+  // **History.** The push is the floor's next step, under this player's name.
+  claim if succeeds {
+    @room(number).step_number == was.step_number + 1
+      and @room(number).deed is :pushed(name, push)
+      and name == player
+      and push == result
   }
 
   // No other room is paved, lost or changed.
