@@ -1,5 +1,6 @@
 // Carries out one player's commands.
 import error
+import tasks
 import server/marks
 import server/rules
 import server/store
@@ -106,16 +107,16 @@ fn Player.push(self, label: Str) -> Text {
 
   seed = u64(Random.below(Int.max_value()))
   turn = Turns.join()
-  (push, id) = database.change(rules.no_caller(), (state, tx) => {
+  (push, id) = save(() => database.change(rules.no_caller(), (state, tx) => {
     // A restore may just have moved the tile any distance, and a refusal would draw all that's
     // between.
     if not view.around(state.room(room).tile.squares).has(square) { fail ViewMoved {} }
     (state.push(room, @badge.name, square, seed), tx.new_id())
-  }) catch e {
+  })) catch e {
     return match e {
       ViewMoved(_) => out_of_view
       Refusal(refusal) => wording.refused(square, refusal, @style)
-      error.Error(failure) => report_unsaved("push", failure)
+      Unsaved(unsaved) => unsaved.explain("push")
     }
   }
 
@@ -135,14 +136,14 @@ fn Player.push(self, label: Str) -> Text {
 fn Player.restore(self, step: StepNumber) -> Text {
   room = @badge.room()
   turn = Turns.join()
-  id = database.change(rules.no_caller(), (state, tx) => {
+  id = save(() => database.change(rules.no_caller(), (state, tx) => {
     state.restore(room, @badge.name, step)
     tx.new_id()
-  }) catch e {
+  })) catch e {
     return match e {
       MissingStep(missing) => history.explain(missing)
       SameShape(_) => "Refused: the floor has that shape already."
-      error.Error(failure) => report_unsaved("restore", failure)
+      Unsaved(unsaved) => unsaved.explain("restore")
     }
   }
 
@@ -155,9 +156,22 @@ fn Player.restore(self, step: StepNumber) -> Text {
   @take_news() + @look()
 }
 
-fn report_unsaved(action: Literal, failure: error.Error) -> Text {
-  Log.line("can't save a {action}: {failure}")
-  if failure.had_no_effect() {
+type Unsaved { had_no_effect: Bool }
+
+// If a change reads a step that's damaged on the disk, the store stops the task that asked for it.
+// This keeps that from being the player's own, so that they can be told.
+fn save<T: Copy + Owned, E: Copy>(change: concurrent fn() -> T fails E | error.Error) -> T {
+  (tasks.isolated(() => change()) catch error.Error(failure) {
+    Log.line("can't save a step: {failure}")
+    fail Unsaved { had_no_effect: failure.had_no_effect() }
+  }) catch tasks.StopReport(report) {
+    Log.line("can't save a step: {report}")
+    fail Unsaved { had_no_effect: not report.had_side_effect }
+  }
+}
+
+fn Unsaved.explain(self, action: Str) -> Text {
+  if @had_no_effect {
     "That {action} couldn't be saved, so nothing changed. Try again later."
   } else {
     "That {action} may or may not have been saved. Look before you try again."

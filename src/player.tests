@@ -1,3 +1,4 @@
+import sim
 import system { FakeDisk }
 import tasks
 import server/saved_state
@@ -33,5 +34,15 @@ test "a step that can't be read isn't taken for a forgotten one" {
       _ = ann.run(:go(2))
       expect ann.run(:push("q8")).starts_with("You pushed out q8")
     })
+  }
+}
+
+// A panic stands in for a damaged step, which can't be made here.
+test "a change that's stopped is reported as unsaved" {
+  sim.allow_panics(2)
+  with saved_state.Store = saved_state_disk.open_in(database, "data") {
+    expect save(
+      () => database.change(rules.no_caller(), (state, _) => state.room(9).step_number)
+    ) fails Unsaved { had_no_effect: true }
   }
 }
