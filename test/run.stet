@@ -52,6 +52,12 @@ fn play_in_full_hall(port: net.Port) {
       panic("a player missed the speech")
     }
   }
+
+  // They all browse at once.
+  for client in clients { client.add("history\nlizard 4\n".bytes) }
+  for client in clients {
+    _ = ask(client, "", "was woken by {0.zero_pad(20)} in room 1, at step 9.")
+  }
 }
 
 // Forty players push one toe out and in at once, so a watcher has to hear the two pushes alternate.
@@ -75,6 +81,20 @@ fn fight_over_toe(port: net.Port) {
   }
 }
 
+// Takes room 1 from step 9 to step 2,009. Each visit stays within the burst that a player is
+// allowed.
+fn make_long_history(port: net.Port) {
+  for visit in 0..25 {
+    restores = "restore 0\nrestore 9\n".repeat(40)
+    _ = ask(net.connect("127.0.0.1", port), "r{visit}\n{restores}quit", "Goodbye.\n")
+  }
+}
+
+fn browse(port: net.Port) -> Text {
+  lines = "guide\nhistory\nhistory 1011\nshow 1010\nlizard 4\nquit"
+  ask(net.connect("127.0.0.1", port), lines, "Goodbye.\n")
+}
+
 fn main() {
   port = settings.port("PORT") else panic("PORT isn't set")
   first = start_server(port)
@@ -86,5 +106,16 @@ fn main() {
   if not seen.contains("This floor's lizard has left") { panic("the pushes were lost") }
   if not seen.contains("`- 4, Russet Iguana") { panic("the lizard's room was lost") }
   fight_over_toe(port)
-  if exec.stop(second, :term, 10s) is not :exited(0) { panic("the server didn't stop cleanly") }
+  make_long_history(port)
+  past = browse(port)
+  if not past.contains("Step 2009: r24 restored step 9.") { panic("a restore was lost") }
+  if not past.contains("Step 1010: r12 restored step 0.\nStep 9: ") {
+    panic("the wrong steps were kept")
+  }
+
+  _ = exec.stop(second, :kill, 10s)
+
+  third = start_server(port)
+  if browse(port) != past { panic("the history changed in a crash") }
+  if exec.stop(third, :term, 10s) is not :exited(0) { panic("the server didn't stop cleanly") }
 }
