@@ -1,7 +1,8 @@
 # Notes
 
 ## Open questions
-None. The owner has settled the earlier ones, and the answers are among the other rules.
+- **May a mirror reverse a floor's quarter turns?** In room 3's family, a mirrored tile seldom fits the pinwheels that it grew in, so keeping them would leave gaps and overlaps. The owner said that the copies follow the tile, so the pinwheels are mirrored too, and the floor is still said to be repeated by quarter turns. The other choice is to refuse most mirrors there.
+- **Should the same squares count as the same floor if the pinwheels differ?** For now they do, since the owner's refusals speak only of squares. So after `push`, `mirror` and a push back to the plain square, `restore 0` is refused in room 3, although its pinwheels are still reversed. Restoring a step with other squares from before the mirror turns them back.
 
 ## Rules that must always hold
 1. Every square of a floor is covered by exactly one copy of its tile: no gaps, and no overlaps.
@@ -9,17 +10,21 @@ None. The owner has settled the earlier ones, and the answers are among the othe
 3. The tile is always one piece with no holes. A push that would spoil that is refused, changes nothing and shows me the squares at fault. No other push of a new square is refused.
 4. Only a shape with a body and enough limbs wakes. Then just one lizard leaves, and it takes a room that was empty. No shape wakes twice. A push that leaves a new, well-formed shape always wakes it, unless the floor is resting or no room is empty.
 5. A floor is never lost, and its place in the family tree never changes.
-6. A push or a restore that I was told had worked survives a crash, and isn't lost to somebody who acted at the same time.
-7. I hear of pushes and restores in the order that they happened, my own among them. What I hear of a room comes before I'm shown the next one.
+6. A push, a restore or a mirror that I was told had worked survives a crash, and isn't lost to somebody who acted at the same time.
+7. I hear of pushes, restores and mirrors in the order that they happened, my own among them. What I hear of a room comes before I'm shown the next one.
 8. A step, once made, never changes. While it's kept, it shows the same floor and the same name, whatever anyone does later.
-9. A floor is always as its newest step shows it. Each confirmed push and restore is in its history once, in the order that players heard them, even after a crash.
+9. A floor is always as its newest step shows it. Each confirmed push, restore and mirror is in its history once, in the order that players heard them, even after a crash.
 10. Every lizard that has woken since floors had histories can be seen for ever, just as it woke.
+11. Mirroring twice, with nothing in between, leaves the floor as it was.
+12. A mirror never wakes a lizard, or changes another room or an earlier step.
 
 ## Other rules
 - A lizard has a body of at least 12 squares, and five limbs of three squares or more. A limb on a smaller thick part counts, so it needn't touch the body.
 - Each floor keeps one pattern for good, since a shape only fits the pattern that it grew in. So there's a founding hall for each pattern, and a family for each hall.
+- A mirror turns the tile over about the line between columns m and n, however far it has crept, and the copies with it. That reverses the way that quarter turns go, and so changes which square a later push takes. A restore brings back the way that they went at its step, and a variant's go as its parent's did when it woke.
+- A mirror is refused if it would leave just the same squares. The floor rests afterwards exactly if it did before, so a mirror image that's a new lizard waits for a push.
 - After its lizard leaves, a floor rests until a push unmakes the shape, or it's restored to a step when it wasn't resting.
-- Anyone may push or restore any floor. There are no owners, locks or bans. Only each connection is slowed, and a visitor's share isn't limited.
+- Anyone may push, restore or mirror any floor. There are no owners, locks or bans. Only each connection is slowed, and a visitor's share isn't limited.
 - Squares are joined only by their sides. A gap that's open only at a corner is a hole.
 - A push that encloses a hole also splits the tile, and the refusal marks both. In a split, every square outside the largest piece is marked. If pieces tie for largest, just one of them is left unmarked.
 - A square is thick if it's in a solid two by two. The body is the largest piece of thick squares. A limb with toes counts once, and a neck with no free end doesn't count.
@@ -28,15 +33,15 @@ None. The owner has settled the earlier ones, and the answers are among the othe
 - A variant is made by up to three random pushes, which aim to leave it one limb short. A few miss that aim, when no push would meet it, and may lack two. A variant never wakes without a player's push, even if it's born well-formed.
 - There are 100,000 rooms. Once they're all paved, pushes still work, but lizards sleep on.
 - A square keeps its label when the view moves to follow a creeping tile. Columns run a to z, then A to Z, and rows 1 to 99, and then they repeat. A capital stands for the small letter unless its own column is in view.
-- Each floor numbers its own steps. Step 0 is the floor as it was paved, or as it stood when floors got histories. Each accepted push or restore is the next step, and a refusal is none.
+- Each floor numbers its own steps. Step 0 is the floor as it was paved, or as it stood when floors got histories. Each accepted push, restore or mirror is the next step, and a refusal is none.
 - A floor keeps its newest 1,000 steps, and for good step 0 and each step that woke a lizard. It forgets the others, and never reuses a number.
 - `history` lists 20 kept steps, newest first, and gives the command for older ones if any remain.
 - `show` and `lizard` print a line and then the step's picture, without the heading and caption that `look` has. They use the labels of that time, and the player's present color setting.
 - A restore brings back a step's squares, and the floor rests exactly if it did then. It never wakes a lizard, calls one back or changes another room. It's refused if the floor has just those squares already, even if only one of the two was resting.
-- If a restore takes a square out of view just as somebody pushes it, they're told that it isn't in view.
-- If a history can't be read, the player is told so. After the disk has been full, pushes and restores may go on failing for a second once there's room.
+- If a restore or a mirror takes a square out of view just as somebody pushes it, they're told that it isn't in view.
+- If a history can't be read, the player is told so. After the disk has been full, pushes, restores and mirrors may go on failing for a second once there's room.
 - Floors aren't checked for splits or holes as they load.
-- Everyone starts in room 1. Speech, pushes and restores are heard in the room, and a waking is heard everywhere.
+- Everyone starts in room 1. Speech, pushes, restores and mirrors are heard in the room, and a waking is heard everywhere.
 - Steps that are saved together are drawn once. A picture, a history or a refusal may show a step just before its news arrives.
 - A name is 1 to 20 ASCII letters or digits, put in lower case. It has no password, and is held only while its player is connected. It's saved with each of their steps. Speech and settings aren't saved.
 - A typo doesn't end the connection. Speech with a control character is treated as one.
