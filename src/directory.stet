@@ -1,5 +1,5 @@
 // The listings that visitors browse: the rooms, who is in them, and their family tree.
-import ./pattern { Pattern }
+import ./pattern { founding_patterns }
 import ./state { RoomNumber, State }
 
 const page_size = 20
@@ -49,7 +49,7 @@ pub fn list_people(people: [(RoomNumber, Text)]) -> Text {
 
 // The family of each founding hall. `here` is the visitor's own room.
 pub fn all_families(state: State, here: RoomNumber) -> Text {
-  List.filled_by(Pattern.all.size, index => family(state, index + 1, 1, here)).join("\n")
+  List.filled_by(founding_patterns.size, index => family(state, index + 1, 1, here)).join("\n")
 }
 
 // A room's ancestors and descendants, without its children whose numbers are below `from`.

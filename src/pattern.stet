@@ -8,11 +8,15 @@ import ./grid { Square }
 pub const side = 6
 pub const area = side * side
 
-pub table Pattern | title: Str {
-  slide           | "sliding"
-  half_turn       | "half turns"
-  quarter_turn    | "quarter turns"
+pub table Pattern       | title: Str {
+  slide                 | "sliding"
+  half_turn             | "half turns"
+  quarter_turn          | "quarter turns"
+  reversed_quarter_turn | "quarter turns"
 }
+
+// Each of these has a founding hall. A floor only gets reversed quarter turns from a mirror.
+pub const founding_patterns: [Pattern; 3] = [:slide, :half_turn, :quarter_turn]
 
 pub data Block { column: Int, row: Int }
 
@@ -46,13 +50,13 @@ fn in_block(square: Square) -> Square {
 }
 
 // How far the copy for a block is turned. Half turns alternate like a chessboard, and quarter turns
-// make pinwheels of four.
+// make pinwheels of four, which go one way round or the other.
 fn Pattern.turns(self, block: Block) -> Turns {
   match (self, block.column.floor_mod(2), block.row.floor_mod(2)) {
     (:half_turn, 1, 0) | (:half_turn, 0, 1) => 2
-    (:quarter_turn, 1, 0) => 1
-    (:quarter_turn, 1, 1) => 2
-    (:quarter_turn, 0, 1) => 3
+    (:quarter_turn, 1, 0) | (:reversed_quarter_turn, 0, 1) => 1
+    (:quarter_turn, 1, 1) | (:reversed_quarter_turn, 1, 1) => 2
+    (:quarter_turn, 0, 1) | (:reversed_quarter_turn, 1, 0) => 3
     else => 0
   }
 }
@@ -106,4 +110,5 @@ test "the square just right of the home block's top row matches one of its corne
   expect home_square(Pattern.slide.slot_of(outside)) == Square { x: 0, y: 0 }
   expect home_square(Pattern.half_turn.slot_of(outside)) == Square { x: 5, y: 5 }
   expect home_square(Pattern.quarter_turn.slot_of(outside)) == Square { x: 0, y: 5 }
+  expect home_square(Pattern.reversed_quarter_turn.slot_of(outside)) == Square { x: 5, y: 0 }
 }

@@ -38,11 +38,12 @@ pub fn wandered(pattern: Pattern, seed: u16, pushes: Int) -> Tile {
   tile
 }
 
-// The last of these pushes turns a founding hall's square into a lizard.
+// The last of these pushes turns the plain square into a lizard.
 pub table pushes_to_lizard(pattern: Pattern) -> Str {
-  :slide        => "q8 r8 s8 q10 r10 s10 p6 p5 o5"
-  :half_turn    => "m6 m5 q11 o6 q9 l13 j10 j8 i8"
-  :quarter_turn => "o6 o5 o4 m6 m5 m4 j8"
+  :slide                 => "q8 r8 s8 q10 r10 s10 p6 p5 o5"
+  :half_turn             => "m6 m5 q11 o6 q9 l13 j10 j8 i8"
+  :quarter_turn          => "o6 o5 o4 m6 m5 m4 j8"
+  :reversed_quarter_turn => "l6 l5 l4 n6 n5 n4 q8"
 }
 
 // Tries each way of turning one shape and sliding it onto the other.

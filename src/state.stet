@@ -6,7 +6,7 @@ import server/store
 import ./anatomy { is_well_formed }
 import ./grid { Square }
 import ./lizard
-import ./pattern { Pattern }
+import ./pattern { founding_patterns }
 import ./tile { is_only_loss, Tile }
 
 pub const max_rooms = 100_000
@@ -152,10 +152,10 @@ pub fn State.room(self, number: RoomNumber) -> Room {
   @rooms.get(number) else panic("a floor is never lost")
 }
 
-// Paves a founding hall for each pattern, unless that was done on an earlier run.
+// Paves a founding hall for each of the three patterns, unless that was done on an earlier run.
 pub fn State.pave_halls(edit self) {
   if @rooms.size() > 0 { return }
-  for index, pattern in Pattern.all { @rooms.insert(index + 1, Room { tile: Tile(pattern) }) }
+  for index, pattern in founding_patterns { @rooms.insert(index + 1, Room { tile: Tile(pattern) }) }
 }
 
 // Whether a lizard can wake in a room, or else why not.

@@ -1,4 +1,5 @@
 import random
+import ./pattern { Pattern }
 import ./sketch { after_pushes, is_same_shape, named, pushes_to_lizard }
 import ./wording
 

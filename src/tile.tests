@@ -19,6 +19,13 @@ fn laid_copies(tile: Tile) -> List<List<Square>> {
 
       ((12, 0), (0, 12))
     }
+    :reversed_quarter_turn => {
+      for last in 0..3 {
+        cluster.push(cluster[last].map(at => Square { x: at.y - 6, y: 5 - at.x }))
+      }
+
+      ((12, 0), (0, 12))
+    }
   }
 
   for i in -6..=6 {
