@@ -42,6 +42,16 @@ test "turning a shape changes neither its body's size nor its number of limbs" (
   expect other.body.size == upright.body.size and other.limbs.size == upright.limbs.size
 }
 
+test "mirroring a tile changes neither its body's size nor its number of limbs" (
+  pattern: Pattern,
+  seed: u16,
+  pushes: u8,
+) {
+  tile = wandered(pattern, seed, pushes)
+  (original, image) = (of(tile.squares), of(tile.mirrored().squares))
+  expect image.body.size == original.body.size and image.limbs.size == original.limbs.size
+}
+
 // ## A plain statement of the rules
 // This follows NOTES.md, and shares no code with `of` or with its claims.
 

@@ -41,6 +41,20 @@ pub fn turned(square: Square, turns: Turns) -> Square {
   }
 }
 
+// Turns a square over, left for right, about the middle of the home block.
+pub fn mirrored(square: Square) -> Square { Square { ..square, x: side - 1 - square.x } }
+
+// How the copies repeat when the whole floor is seen in a mirror.
+pub table Pattern.mirrored(self) -> Pattern {
+  :slide                 => :slide
+  :half_turn             => :half_turn
+  :quarter_turn          => :reversed_quarter_turn
+  :reversed_quarter_turn => :quarter_turn
+}
+
+// The slot that's in the same row of the home block, as far from its other side.
+pub fn mirrored_slot(slot: Slot) -> Slot { slot / side * side + (side - 1 - slot % side) }
+
 fn block_of(square: Square) -> Block {
   Block { column: square.x.floor_div(side), row: square.y.floor_div(side) }
 }

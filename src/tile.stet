@@ -1,7 +1,10 @@
 // The shape that a floor is paved with.
 import server/store
 import ./grid { Rectangle, Square }
-import ./pattern { area, Block, carrying_keeps_slot, home_square, one_block_carries, Pattern, side }
+import ./pattern {
+  area, Block, carrying_keeps_slot, home_square, mirrored, mirrored_slot, one_block_carries,
+  Pattern, side,
+}
 import ./shapes {
   has_every_hole, has_no_holes, is_cut_off, is_isolated, is_one_piece, is_walled_in,
 }
@@ -126,6 +129,18 @@ pub fn Tile.pushed(self, square: Square) -> Tile fails Refusal {
   }
 
   Tile { pattern: @pattern, squares }
+}
+
+// Returns the tile turned over, left for right. Its pattern turns over with it, since a mirror
+// image seldom fits the pinwheels that the tile grew in.
+pub fn Tile.mirrored(self) -> Tile {
+  squares = List.filled_by(area, slot => mirrored(@squares[mirrored_slot(slot)]))
+  Tile { pattern: @pattern.mirrored(), squares }
+}
+
+// The order of a tile's squares depends on its pattern, so the lists can't just be compared.
+pub fn Tile.has_same_squares(self, other: Tile) -> Bool {
+  @squares.all(square => other.squares.has(square))
 }
 
 // The squares beside the tile, which are the only ones worth pushing.

@@ -1,5 +1,5 @@
 import graph
-import ./sketch { after_pushes, named, wandered }
+import ./sketch { after_pushes, named, pushes_to_lizard, wandered }
 import ./view
 
 // Lays copies on the floor as a tiler would, without slots or blocks: turn the tile about a point
@@ -133,4 +133,41 @@ test "a push is accepted just when it leaves a sound shape, and can be pushed ba
     expect is_sound(wanted) and Set.of(next.squares) == wanted
     expect next.pushed(taken) == tile
   }
+}
+
+// ## Mirrors
+
+test "in a mirror, each square stays in its row, and its column trades with the opposite one" {
+  for (column, opposite) in [(2, "n"), (1, "o"), (0, "p"), (-10, "z"), (16, "Z"), (41, "A")] {
+    expect view.label(mirrored(Square { x: column, y: 1 })) == "{opposite}8"
+  }
+}
+
+test "a mirrored tile paves the floor, and each copy is the mirror image of an old one" (
+  pattern: Pattern,
+  seed: u16,
+  pushes: u8,
+) {
+  tile = wandered(pattern, seed, pushes)
+  image = tile.mirrored()
+  expect Set.of(image.squares) == Set.of(tile.squares.map(at => Square { ..at, x: 5 - at.x }))
+  expect is_sound(Set.of(image.squares))
+  expect_paved(image)
+  for at in view.around(tile.squares).squares() {
+    Block { column, row } = tile.copy_at(at)
+    expect image.copy_at(Square { ..at, x: 5 - at.x }) == Block { column: -column, row }
+  }
+
+  expect image.mirrored() == tile
+  expect image.has_same_squares(tile) == (Set.of(image.squares) == Set.of(tile.squares))
+}
+
+test "a mirrored lizard is the one that the opposite pushes make" {
+  (grown_in, labels) = each(
+    (Pattern.slide, "j8 i8 h8 j10 i10 h10 k6 k5 l5"),
+    (Pattern.half_turn, "n6 n5 j11 l6 j9 o13 q10 q8 r8"),
+    (Pattern.quarter_turn, "l6 l5 l4 n6 n5 n4 q8"),
+  )
+  expect after_pushes(grown_in, pushes_to_lizard(grown_in)).mirrored()
+    == after_pushes(grown_in.mirrored(), labels)
 }
