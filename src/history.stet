@@ -22,6 +22,7 @@ fn describe(deed: Deed) -> Text {
       "{player} pushed out {label(push.added)}, giving up {label(push.taken)}{waking}"
     }
     :restored(player, number) => "{player} restored step {number}"
+    :mirrored(player) => "{player} mirrored the tile"
   }
 }
 

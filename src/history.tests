@@ -1,5 +1,6 @@
 import random
 import ./anatomy
+import ./grid
 import ./sketch { after_pushes, is_same_shape, named, pushes_to_lizard }
 import ./state { halls, with_parents }
 import ./tile { Tile }
@@ -97,6 +98,16 @@ fn Model.restore(edit self, player: Str, number: Int) -> Bool {
   true
 }
 
+fn Model.mirror(edit self, player: Str) -> Bool {
+  was = @now()
+  wanted = Set.of(was.tile.squares.map(at => grid.Square { ..at, x: 5 - at.x }))
+  if wanted == Set.of(was.tile.squares) { return false }
+  tile = was.tile.mirrored()
+  expect Set.of(tile.squares) == wanted
+  @steps.push(Snapshot { tile, is_resting: was.is_resting, words: "{player} mirrored the tile" })
+  true
+}
+
 fn Model.list(self, from: Int) -> Text {
   var lines = List<Text>()
   for number in reverse 0..=from {
@@ -114,7 +125,7 @@ fn Model.show(self, number: Int) -> Text {
   "Room 1 at step {number}.\n{picture.floor(@steps[number].tile, :plain)}"
 }
 
-test "a long history of random pushes and restores agrees with a plain list" {
+test "a long history of random pushes, restores and mirrors agrees with a plain list" {
   set_time_limit(120s)
   var state = halls(), rng = random.new(each(1, 2, 3))
   paved = Snapshot { tile: Tile(:slide), is_resting: false, words: "the floor's history begins" }
@@ -122,7 +133,11 @@ test "a long history of random pushes and restores agrees with a plain list" {
   play(edit state, 1, "ann", pushes_to_lizard(:slide))
   for typed in pushes_to_lizard(:slide).words() { expect model.push("ann", typed) }
 
-  toes = ["o5", "o11", "q5", "k11", "s8", "m8", "n5", "n11", "t8", "n8", "a1"]
+  // Those from l5 on are for when the lizard faces the other way.
+  toes = [
+    "o5", "o11", "q5", "k11", "s8", "m8", "n5", "n11", "t8", "n8", "a1",
+    "l5", "l11", "j5", "p11", "h8", "m5", "m11", "g8",
+  ]
   while model.steps.size < 1_300 {
     player = "player{rng.below(3)}"
 
@@ -139,6 +154,15 @@ test "a long history of random pushes and restores agrees with a plain list" {
 
       expect is_accepted == model.restore(player, number)
       expect show(state, 1, number, :plain) == model.show(number)
+    } else if rng.below(10) == 0 {
+      is_accepted = {
+        state.mirror(1, player)
+        true
+      } catch _ {
+        false
+      }
+
+      expect is_accepted == model.mirror(player)
     } else {
       typed = toes[rng.below(toes.size)]
       is_accepted = {

@@ -52,6 +52,9 @@ pub table Pattern.mirrored(self) -> Pattern {
   :reversed_quarter_turn => :quarter_turn
 }
 
+// Whether the two are the same, or differ only in which way their quarter turns go.
+pub fn Pattern.is_like(self, other: Pattern) -> Bool { other == self or other == @mirrored() }
+
 // The slot that's in the same row of the home block, as far from its other side.
 pub fn mirrored_slot(slot: Slot) -> Slot { slot / side * side + (side - 1 - slot % side) }
 

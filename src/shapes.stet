@@ -16,6 +16,10 @@ pub spec fn is_within(part: [Square], whole: [Square]) -> Bool {
   every square in part { whole.has(square) }
 }
 
+pub spec fn are_same_squares(a: [Square], b: [Square]) -> Bool {
+  is_within(a, b) and is_within(b, a)
+}
+
 // However you divide the shape in two, the parts touch.
 pub spec fn is_one_piece(shape: [Square]) -> Bool {
   every part: [Square] {

@@ -7,7 +7,8 @@ import ./anatomy { is_well_formed }
 import ./grid { Square }
 import ./lizard
 import ./pattern { founding_patterns }
-import ./tile { is_only_loss, Tile }
+import ./shapes { are_same_squares }
+import ./tile { is_mirror_image, is_only_loss, Tile }
 
 pub const max_rooms = 100_000
 
@@ -119,7 +120,7 @@ pub State is saved_state.Stored {
     is_in_family = after.rooms.all_changes(before.rooms, (_, old_room, new_room) => {
       room = new_room else return true
       if old_room is some(was) {
-        return room.origin == was.origin and room.tile.pattern == was.tile.pattern
+        return room.origin == was.origin and room.tile.pattern.is_like(was.tile.pattern)
       }
 
       origin = room.origin else return before.rooms.size() == 0

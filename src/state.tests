@@ -141,6 +141,8 @@ test "the store refuses to lose a floor or to rewrite the family tree" {
   expect not is_allowed(state => state.rooms.remove(4))
   expect not is_allowed(state => state.rooms.put(4, child_of(2, :slide)))
   expect not is_allowed(state => state.rooms.put(4, child_of(1, :half_turn)))
+  expect not is_allowed(state => state.rooms.put(4, child_of(1, :reversed_quarter_turn)))
+  expect not is_allowed(state => state.rooms.put(5, child_of(3, :reversed_quarter_turn)))
   expect not is_allowed(state => state.rooms.put(5, child_of(5, :slide)))
   expect not is_allowed(state => state.rooms.put(5, child_of(2, :slide)))
   expect not is_allowed(state => state.rooms.put(5, Room { tile: Tile(:slide) }))
@@ -176,4 +178,63 @@ test "a variant that's restored to its well-formed birth stirs again, but doesn'
   expect state.play(4, "o11") == []
   state.restore(4, "bob", 0)
   expect state.readiness(state.room(4)) == :ready and state.rooms.size() == 4
+}
+
+// ## Mirrors
+
+test "a mirror keeps a floor's rest, and a second one puts the floor back" {
+  var state = halls()
+  hall = each(1..=3)
+  expect state.play(hall, pushes_to_lizard(state.room(hall).tile.pattern)) == [4]
+  (before, colony) = (state.room(hall), state.room(4))
+  state.mirror(hall, "bob")
+  expect state.room(hall).tile == before.tile.mirrored()
+  expect state.readiness(state.room(hall)) == :resting
+  state.mirror(hall, "bob")
+  expect state.room(hall)
+    == Room { ..before, step_number: before.step_number + 2, deed: :mirrored("bob") }
+  expect state.step(hall, before.step_number) == before.newest_step()
+  expect state.rooms.size() == 4 and state.room(4) == colony
+}
+
+test "a mirror image that's a new lizard stirs, but waits for a push" {
+  var state = halls()
+  expect state.play(1, "{pushes_to_lizard(:slide)} o11 o5") == [4]
+  expect state.readiness(state.room(1)) == :twin_of(4)
+  state.mirror(1, "bob")
+  expect state.readiness(state.room(1)) == :ready and state.rooms.size() == 4
+  expect state.play(1, "j5") == [5]
+}
+
+test "a tile that's its own mirror image isn't mirrored, but one that would move is" {
+  var state = halls()
+  expect state.mirror(each(1..=3), "bob") fails SameShape {}
+  expect state.play(1, "m6 n6") == []
+  expect state.mirror(1, "bob") fails SameShape {}
+  expect state.room(1).step_number == 2
+
+  // This is a plain square again, one column to the right.
+  state.restore(1, "bob", 0)
+  expect state.play(1, "q7 q8 q9 q10 q11 q12") == []
+  state.mirror(1, "bob")
+  expect state.room(1).tile == after_pushes(:slide, "j7 j8 j9 j10 j11 j12")
+}
+
+test "a restore across a mirror brings back the way that the quarter turns went" {
+  var state = halls()
+  expect state.play(3, "q8") == []
+  state.mirror(3, "bob")
+  state.restore(3, "bob", 1)
+  expect state.room(3).tile == after_pushes(:quarter_turn, "q8")
+  state.restore(3, "bob", 2)
+  expect state.room(3).tile == after_pushes(:reversed_quarter_turn, "j8")
+}
+
+test "a restore is refused for the same squares, even if the quarter turns went the other way" {
+  var state = halls()
+  expect state.play(3, "q8") == []
+  state.mirror(3, "bob")
+  expect state.play(3, "o12") == []
+  expect state.room(3).tile == Tile(:reversed_quarter_turn)
+  expect state.restore(3, "bob", 0) fails SameShape {}
 }

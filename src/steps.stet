@@ -13,12 +13,13 @@ pub type Deed =
   | began
   | pushed(player: Text, push: Push)
   | restored(player: Text, step_number: StepNumber)
+  | mirrored(player: Text)
 
 fn Deed.is_kept_for_good(self) -> Bool {
   match self {
     :began => true
     :pushed(_, push) => push.colony is not none
-    :restored(_, _) => false
+    :restored(_, _) | :mirrored(_) => false
   }
 }
 
@@ -146,7 +147,7 @@ pub fn State.steps(
   found
 }
 
-// The floor has just the squares that a restore would give it.
+// The floor has just the squares that a restore or a mirror would give it.
 pub data SameShape {}
 
 pub fn State.restore(edit self, number: RoomNumber, player: Str, step_number: StepNumber) {
@@ -154,7 +155,8 @@ pub fn State.restore(edit self, number: RoomNumber, player: Str, step_number: St
   spec wanted = (old self).kept(number, step_number)
 
   // **Refusals.** Any kept step can be restored, unless the floor has just its squares already.
-  claim succeeds == (wanted is some(step) and step.tile.squares != was.tile.squares)
+  claim succeeds
+    == (wanted is some(step) and not are_same_squares(step.tile.squares, was.tile.squares))
   claim if fails { identical(self, old self) }
 
   // **Restoring.** The floor gets that step's squares and its rest, as a new step by this player.
@@ -174,7 +176,35 @@ pub fn State.restore(edit self, number: RoomNumber, player: Str, step_number: St
 
   step = @step(number, step_number)
   now = @room(number).tile
-  if step.tile.pattern != now.pattern { panic("a floor keeps its pattern") }
-  if step.tile.squares == now.squares { fail SameShape {} }
+  if not step.tile.pattern.is_like(now.pattern) { panic("a floor keeps its pattern") }
+  if step.tile.has_same_squares(now) { fail SameShape {} }
   @add_step(number, Step { ..step, deed: :restored(player, step_number) })
+}
+
+pub fn State.mirror(edit self, number: RoomNumber, player: Str) {
+  spec was = (old self).room(number)
+
+  // **Refusals.** Any floor can be mirrored, unless its tile is its own mirror image.
+  claim fails == is_mirror_image(was.tile.squares, was.tile.squares)
+  claim if fails { identical(self, old self) }
+
+  // **Mirroring.** The tile is turned over and the floor rests as it did, as a new step by this
+  // player.
+  claim if succeeds {
+    @room(number).tile == was.tile.mirrored()
+      and @room(number).is_resting == was.is_resting
+      and @room(number).step_number == was.step_number + 1
+      and @room(number).deed is :mirrored(name)
+      and name == player
+  }
+
+  // No lizard wakes, and no other room is lost or changed.
+  claim every other: RoomNumber {
+    if other != number { @rooms.get(other) == (old @rooms).get(other) }
+  }
+
+  room = @room(number)
+  tile = room.tile.mirrored()
+  if tile.has_same_squares(room.tile) { fail SameShape {} }
+  @add_step(number, Step { tile, is_resting: room.is_resting, deed: :mirrored(player) })
 }

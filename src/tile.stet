@@ -6,7 +6,8 @@ import ./pattern {
   Pattern, side,
 }
 import ./shapes {
-  has_every_hole, has_no_holes, is_cut_off, is_isolated, is_one_piece, is_walled_in,
+  are_same_squares, has_at, has_every_hole, has_no_holes, is_cut_off, is_isolated, is_one_piece,
+  is_walled_in,
 }
 
 // A tile has one square for each slot, which is why its copies always fit together.
@@ -131,15 +132,27 @@ pub fn Tile.pushed(self, square: Square) -> Tile fails Refusal {
   Tile { pattern: @pattern, squares }
 }
 
+// Each square of one has a partner in the other: in the same row, and as far to the other side of
+// the line between columns m and n, where x is 2 and 3.
+pub spec fn is_mirror_image(image: [Square], shape: [Square]) -> Bool {
+  (every at in shape { has_at(image, 5 - at.x, at.y) })
+    and every at in image { has_at(shape, 5 - at.x, at.y) }
+}
+
 // Returns the tile turned over, left for right. Its pattern turns over with it, since a mirror
 // image seldom fits the pinwheels that the tile grew in.
 pub fn Tile.mirrored(self) -> Tile {
+  claim is_mirror_image(result.squares, @squares) and result.pattern == @pattern.mirrored()
+  claim if @is_whole() { result.is_whole() }
+
   squares = List.filled_by(area, slot => mirrored(@squares[mirrored_slot(slot)]))
   Tile { pattern: @pattern.mirrored(), squares }
 }
 
 // The order of a tile's squares depends on its pattern, so the lists can't just be compared.
 pub fn Tile.has_same_squares(self, other: Tile) -> Bool {
+  claim result == are_same_squares(@squares, other.squares)
+
   @squares.all(square => other.squares.has(square))
 }
 
