@@ -763,6 +763,83 @@ test "whatever fails, a restore is one step or none, and is kept if it was confi
   })
 }
 
+// ## Mirroring
+
+test "a mirror is heard in its room, redrawn for watchers, and undone by another" {
+  with_players("ann bob cy dee", () => {
+    _ = send("cy", "watch off")
+    elsewhere = send("dee", "go 2")
+    _ = ask("ann", "push j8")
+    left_toe = ask("ann", "look")
+    for label in ["p8", "q8"] { _ = ask("ann", "push {label}") }
+    right_toe = ask("ann", "look")
+    for player in ["bob", "cy"] { _ = receive(player) }
+
+    expect send("bob", "mirror") == "You mirrored the tile.\n{left_toe}"
+    expect receive("ann") == "* bob mirrored the tile.\n{left_toe}"
+    expect receive("cy") == "* bob mirrored the tile.\n"
+    expect send("dee", "look") == elsewhere
+    expect send("ann", "mirror") == "You mirrored the tile.\n{right_toe}"
+    expect send("ann", "history")
+      .starts_with("Step 5: ann mirrored the tile.\nStep 4: bob mirrored the tile.\n")
+    expect send("ann", "help").contains("\nmirror ")
+  })
+}
+
+test "a mirror that's refused or can't be saved is no step, and nobody hears of it" {
+  with_players("ann bob", () => {
+    expect send("ann", "mirror") == "Refused: the floor has that shape already.\n"
+    expect send("ann", "history") == first_step and receive("bob") == ""
+    _ = send("ann", "push q9")
+    _ = receive("bob")
+    (floor, listing) = (send("ann", "look"), send("ann", "history"))
+    set_disk_fault(:full)
+    expect send("ann", "mirror")
+      == "That mirror couldn't be saved, so nothing changed. Try again later.\n"
+    expect send("ann", "look") == floor and send("ann", "history") == listing
+    expect receive("bob") == ""
+    set_disk_fault(:ok)
+    scenarios.wait(1s)  // The store first has to set its reserve of disk space aside again.
+    expect send("ann", "mirror").starts_with("You mirrored the tile.")
+    expect send("ann", "history") == "Step 2: ann mirrored the tile.\n{listing}"
+  })
+}
+
+test "a mirror whose save may have failed says so" {
+  with_players("ann", () => {
+    _ = send("ann", "push q9")
+    set_disk_fault(:error)
+    expect send("ann", "mirror")
+      == "That mirror may or may not have been saved. Look before you try again.\n"
+  })
+}
+
+test "a mirrored floor of quarter turns takes the opposite pushes, and so does its child" {
+  with_players("ann", () => {
+    _ = send("ann", "go 3")
+    for label in "o6 o5 o4 m6 m5 m4".words() { _ = send("ann", "push {label}") }
+    expect send("ann", "mirror").starts_with("""
+      You mirrored the tile.
+      Room 3, Cobalt Anole: a founding hall, repeated by quarter turns.
+      """)
+    floor = send("ann", "look")
+    power_loss()
+    start([])
+    join("bob")
+    expect send("bob", "go 3") == floor
+
+    // Before the mirror, j8 would have woken it.
+    woken = send("bob", "push q8")
+    expect woken.starts_with("You pushed out q8, and every copy gave up its o7.\n")
+    expect woken.ends_with("Follow it: go 4\n")
+    _ = send("bob", "restore 6")
+    expect send("bob", "push j8").starts_with("You pushed out j8, and every copy gave up its l7.\n")
+    expect send("bob", "lizard 4").ends_with(picture_in(woken))
+    expect send("bob", "go 4").contains("child of room 3, repeated by quarter turns.\n")
+    expect send("bob", "tree").count("(quarter turns)") == 1
+  })
+}
+
 // ## A floor's whole story
 
 const unformed = "\nBody: 22 squares (needs 12). Limbs @@: 4 (needs 5).\n"

@@ -17,6 +17,7 @@ import ./wording
 
 const entrance = 1
 const out_of_view = "No square in view has that label. Give a letter and a number, as in: push q9"
+const same_shape = "Refused: the floor has that shape already."
 
 pub unique type Player {
   pub readonly badge: Badge,
@@ -49,6 +50,7 @@ fn Player.carry_out(edit self, command: Command) -> Text {
   match command {
     :look => @look()
     :push(label) => @push(label)
+    :mirror => @mirror()
     :history(from) => read_history(state => history.list(state, here, from))
     :show(step) => read_history(state => history.show(state, here, step, @style))
     :restore(step) => @restore(step)
@@ -108,8 +110,8 @@ fn Player.push(self, label: Str) -> Text {
   seed = u64(Random.below(Int.max_value()))
   turn = Turns.join()
   (push, id) = save(() => database.change(rules.no_caller(), (state, tx) => {
-    // A restore may just have moved the tile any distance, and a refusal would draw all that's
-    // between.
+    // A restore or a mirror may just have moved the tile any distance, and a refusal would draw all
+    // that's between.
     if not view.around(state.room(room).tile.squares).has(square) { fail ViewMoved {} }
     (state.push(room, @badge.name, square, seed), tx.new_id())
   })) catch e {
@@ -142,7 +144,7 @@ fn Player.restore(self, step: StepNumber) -> Text {
   })) catch e {
     return match e {
       MissingStep(missing) => history.explain(missing)
-      SameShape(_) => "Refused: the floor has that shape already."
+      SameShape(_) => same_shape
       Unsaved(unsaved) => unsaved.explain("restore")
     }
   }
@@ -151,6 +153,28 @@ fn Player.restore(self, step: StepNumber) -> Text {
     maker: @badge.name,
     to_maker: "You restored step {step}.",
     to_room: "* {@badge.name} restored step {step}.",
+  })
+
+  @take_news() + @look()
+}
+
+fn Player.mirror(self) -> Text {
+  room = @badge.room()
+  turn = Turns.join()
+  id = save(() => database.change(rules.no_caller(), (state, tx) => {
+    state.mirror(room, @badge.name)
+    tx.new_id()
+  })) catch e {
+    return match e {
+      SameShape(_) => same_shape
+      Unsaved(unsaved) => unsaved.explain("mirror")
+    }
+  }
+
+  turn.announce(id, Announcement {
+    maker: @badge.name,
+    to_maker: "You mirrored the tile.",
+    to_room: "* {@badge.name} mirrored the tile.",
   })
 
   @take_news() + @look()

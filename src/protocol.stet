@@ -8,6 +8,7 @@ pub const max_name_size = 20
 pub type Command =
   | look
   | push(label: Text)
+  | mirror
   | history(from: StepNumber)
   | show(StepNumber)
   | restore(StepNumber)
@@ -26,6 +27,7 @@ pub type Command =
 pub const help = """
   look          show the floor
   push SQUARE   grow the tile into a square beside it, as in: push q9
+  mirror        turn the tile over, left for right
   history [N]   list this floor's steps, from step N back
   show N        draw this floor as it was at step N
   restore N     put this floor back as it was at step N, for everyone
@@ -54,6 +56,7 @@ pub fn parse(line: Str) -> Command? {
   match words {
     ["look"] => :look
     ["push", label] => :push(label)
+    ["mirror"] => :mirror
     ["history"] => :history(Int.max_value())
     ["history", from] => :history(try parse_step(from))
     ["show", step] => :show(try parse_step(step))
@@ -110,3 +113,4 @@ expect parse("history 0") == :history(0)
 expect parse(each("history x", "history -1", "history 1 2", "history 9223372036854775808")) is none
 expect parse(each("show", "show -1", "show +1", "show 1.0", "restore", "restore x")) is none
 expect parse(each("lizard", "lizard 0", "lizard 100001")) is none
+expect parse(each("mirror 2", "mirror left")) is none
