@@ -2,6 +2,7 @@
 import tasks
 import server/scenarios { checkpoint, power_loss, send_sigterm, set_disk_fault, start, write_bytes }
 import ./sketch { pushes_to_lizard }
+import ./wording { showing }
 
 with scenarios
 
@@ -672,7 +673,7 @@ test "help lists the commands for histories" {
   })
 }
 
-// The pushes and restores that a player heard of, oldest first, as in "ann restored step 0".
+// The steps that a player heard of, oldest first, as in "ann restored step 0".
 fn deeds_heard(player: Str, heard: Str) -> List<Text> {
   heard.lines().filter_map(line => deed_in(line.replace("You ", "{player} ").trim_prefix("* ")))
 }
@@ -687,12 +688,15 @@ fn deeds_listed(player: Str) -> List<Text> {
 }
 
 fn deed_in(line: Str) -> Text? {
-  if not line.contains(" pushed out ") and not line.contains(" restored step ") { return none }
+  if not [" pushed out ", " restored step ", " mirrored "].any(verb => line.contains(verb)) {
+    return none
+  }
+
   line.cut(',').0.trim_suffix(".")
 }
 
 const rival_lines = [
-  "push q9", "push k9", "push q7", "restore 0", "restore 1", "restore 2", "history",
+  "push q9", "push k9", "push q7", "restore 0", "restore 1", "restore 2", "history", "mirror",
 ]
 
 type Rival { player: PlayerNumber, line: u8, pause_ms: u8 }
@@ -838,6 +842,81 @@ test "a mirrored floor of quarter turns takes the opposite pushes, and so does i
     expect send("bob", "go 4").contains("child of room 3, repeated by quarter turns.\n")
     expect send("bob", "tree").count("(quarter turns)") == 1
   })
+}
+
+test "when two mirror as a third pushes, none is lost, and all hear what the history lists" {
+  players = ["ann", "bob", "cy"]
+  with_players(players.join(" "), () => {
+    _ = send("ann", "push q9")
+    for player in players { _ = receive(player) }
+    heard = simulate(
+      only: [],
+      () => tasks.map_index(3, i => send(players[i], ["mirror", "mirror", "push q7"][i])),
+    )
+    stories = List.filled_by(3, i => deeds_heard(players[i], heard[i] + receive(players[i])))
+    listed = deeds_listed("ann")
+    for story in stories { expect story == listed[1..] }
+    expect listed.size == 4
+
+    // Cy's toe ends up on the left only if it came between the two mirrors.
+    is_between = listed[2] == "cy pushed out q7"
+    expect tile_in(ask("ann", "look"))
+      == if is_between { square_with("q9 j7", "k9 p7") } else { square_with("q9 q7", "k9 k7") }
+  })
+}
+
+test "a push is turned away if a mirror has just taken its square out of view" {
+  with_players("ann bob", () => {
+    _ = send("bob", "watch off")
+    for column in "q r s t u v w x y".words() {
+      for row in 7..=12 {
+        expect send("ann", "push {column}{row}").starts_with("You pushed out")
+      }
+    }
+
+    _ = receive("bob")
+    set_disk_fault(:slow(2s))
+    _ = write_bytes("ann", "mirror\n", 100ms)
+    expect send("bob", "push z7").contains("No square in view has that label.")
+    expect ask("bob", "push a7").starts_with("You pushed out a7, and every copy gave up its g7.")
+  })
+}
+
+test "whatever fails, a mirror is one step or none, and is kept if it was confirmed" {
+  with_players("ann", () => {
+    toe = picture_in(send("ann", "push q9"))
+    reply = simulate(() => send("ann", "mirror"))
+
+    // If the connection was reset, a slow save could otherwise land between the reads.
+    scenarios.wait(10s)
+    join("reader")
+    (listed, floor) = (deeds_listed("reader"), ask("reader", "look"))
+    if picture_in(floor) == toe {
+      expect listed == ["ann pushed out q9"]
+      expect not reply.contains("You mirrored")
+    } else {
+      expect tile_in(floor) == square_with("j9", "p9")
+      expect listed == ["ann pushed out q9", "ann mirrored the tile"]
+      expect not reply.contains("nothing changed")
+    }
+
+    expect ask("reader", "show 1") == "Room 1 at step 1.\n{toe}"
+  })
+}
+
+// The labels of the tile's squares in a reply's picture.
+fn tile_in(reply: Str) -> Set<Text> { Set.of(showing(picture_in(reply), "## @@")) }
+
+// The labels of the plain square, with some added and others taken.
+fn square_with(added: Str, taken: Str) -> Set<Text> {
+  var labels = Set<Text>()
+  for column in "k l m n o p".words() {
+    for row in 7..=12 { labels.add("{column}{row}") }
+  }
+
+  for label in added.words() { labels.add(label) }
+  for label in taken.words() { labels.swap_remove(label) }
+  labels
 }
 
 // ## A floor's whole story

@@ -4,7 +4,7 @@ import ./sketch { after_pushes, named, wandered }
 import ./tile { Tile }
 
 // The labels of the squares that have one of these marks, in reading order.
-fn showing(drawn: Str, marks: Str) -> List<Text> {
+pub fn showing(drawn: Str, marks: Str) -> List<Text> {
   lines = drawn.lines()
   var found = List<Text>()
   for line in lines[1..lines.size - 1] {
