@@ -1,6 +1,7 @@
 # Notes
 
 ## Open questions
+- **Did the fourth case for mirrors mean to restore a forgotten step?** It has `restore 8` at step 1023, but room 1 forgot step 8 at step 1008, so the answer is `Step 8 is forgotten. Try: history`. The rule on forgetting stands. With `push o11` in its place, the floor gets step 8's shape, and the rest of the cases go as written.
 - **May a mirror reverse a floor's quarter turns?** In room 3's family, a mirrored tile seldom fits the pinwheels that it grew in, so keeping them would leave gaps and overlaps. The owner said that the copies follow the tile, so the pinwheels are mirrored too, and the floor is still said to be repeated by quarter turns. The other choice is to refuse most mirrors there.
 - **Should the same squares count as the same floor if the pinwheels differ?** For now they do, since the owner's refusals speak only of squares. So after `push`, `mirror` and a push back to the plain square, `restore 0` is refused in room 3, although its pinwheels are still reversed. Restoring a step with other squares from before the mirror turns them back.
 

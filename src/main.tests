@@ -935,8 +935,8 @@ fn listed_steps(listing: Str) -> List<Int> {
   listing.lines().filter_map(line => line.strip_prefix("Step ")?.cut(':').0.to_int())
 }
 
-// These are the eight cases that the owner gave for histories.
-test "a lizard is woken, spoiled, restored, and still seen a thousand steps later" {
+// These are the eight cases that the owner gave for histories, and then the six for mirrors.
+test "a lizard is woken, spoiled, restored, still seen a thousand steps later, and mirrored" {
   set_time_limit(120s)
   with_players("ann bob", () => {
     square = picture_in(ask("ann", "look"))
@@ -1023,5 +1023,68 @@ test "a lizard is woken, spoiled, restored, and still seen a thousand steps late
     expect ask("ann", "restore 17").starts_with("You restored step 17.\n")
     expect ask("ann", "show 17") == "Step 17 is forgotten. Try: history\n"
     expect ask("ann", "show 1017") == "Room 1 at step 1017.\n{square}"
+
+    scenarios.close("bob")
+    join("bob")
+    play_mirror_cases()
   })
+}
+
+// Ann and bob are in room 1, which is the plain square at step 1017, and five rooms are paved.
+fn play_mirror_cases() {
+  expect ask("ann", "mirror") == "Refused: the floor has that shape already.\n"
+  expect ask("ann", "history").starts_with("Step 1017: ")
+  for line in ["mirror 2", "mirror left"] {
+    expect ask("ann", line) == "I didn't follow that. Try: help\n"
+  }
+
+  // A toe changes sides.
+  _ = ask("ann", "push q8")
+  _ = receive("bob")
+  (reply, floor) = (ask("ann", "mirror"), ask("ann", "look"))
+  expect reply == "You mirrored the tile.\n{floor}" and tile_in(floor) == square_with("j8", "p8")
+  expect receive("bob") == "* ann mirrored the tile.\n{floor}"
+  expect ask("ann", "history").starts_with("Step 1019: ann mirrored the tile.\n")
+  expect tile_in(ask("ann", "show 1018")) == square_with("q8", "k8")
+  expect ask("ann", "push i8").starts_with("You pushed out i8, and every copy gave up its o8.\n")
+
+  // A resting lizard is mirrored, and then mirrored back.
+  first_lizard = ask("bob", "lizard 4")
+  _ = ask("bob", "restore 9")
+  image = ask("bob", "mirror")
+  expect listed_steps(ask("bob", "history"))[0] == 1_022 and image.ends_with(resting)
+  expect tile_in(image)
+    == square_with("h8 i8 j8 h10 i10 j10 k6 k5 l5", "n8 o8 p8 n10 o10 p10 k12 k11 l11")
+  expect ask("bob", "rooms").ends_with("\n5 rooms are paved.\n")
+  expect ask("bob", "lizard 4") == first_lizard
+  expect picture_in(ask("bob", "mirror")) == picture_in(ask("bob", "show 9"))
+  expect ask("bob", "history").starts_with("Step 1023: bob mirrored the tile.\n")
+
+  // A push after a mirror wakes one as usual. The owner's case begins by restoring step 8, but
+  // that's long forgotten, so Ann gets its shape by undoing step 9's push.
+  expect ask("ann", "restore 8") == "Step 8 is forgotten. Try: history\n"
+  expect tile_in(ask("ann", "push o11"))
+    == square_with("q8 r8 s8 q10 r10 s10 p6 p5", "k8 l8 m8 k10 l10 m10 p12 p11")
+  expect ask("ann", "mirror").ends_with(unformed)
+  expect ask("ann", "push l5").ends_with("Follow it: go 6\n")
+  expect ask("ann", "history")
+    .starts_with("Step 1026: ann pushed out l5, giving up l11, and woke the lizard of room 6.\n")
+
+  // Bob mirrors a floor of half turns.
+  _ = ask("bob", "go 2")
+  _ = receive("ann")
+  _ = ask("bob", "push q8")
+  expect tile_in(ask("bob", "mirror")) == square_with("j8", "k11")
+  expect ask("bob", "history").starts_with("Step 2: bob mirrored the tile.\n")
+  expect receive("ann") == ""
+
+  questions = ["history", "show 1022"]
+  answers = questions.map(question => ask("ann", question))
+  scenarios.kill()
+  start([])
+  scenarios.close("ann")
+  join("ann")
+  expect questions.map(question => ask("ann", question)) == answers
+  expect tile_in(ask("ann", "restore 1019")) == square_with("j8", "p8")
+  expect ask("ann", "history").starts_with("Step 1027: ann restored step 1019.\n")
 }

@@ -90,8 +90,17 @@ fn make_long_history(port: net.Port) {
   }
 }
 
+// Takes room 3, whose quarter turns each mirror reverses, to step 1,042.
+fn mirror_often(port: net.Port) {
+  _ = ask(net.connect("127.0.0.1", port), "m\ngo 3\npush q8\nmirror\nquit", "Goodbye.\n")
+  for visit in 0..13 {
+    mirrors = "mirror\n".repeat(80)
+    _ = ask(net.connect("127.0.0.1", port), "m{visit}\ngo 3\n{mirrors}quit", "Goodbye.\n")
+  }
+}
+
 fn browse(port: net.Port) -> Text {
-  lines = "guide\nhistory\nhistory 1011\nshow 1010\nlizard 4\nquit"
+  lines = "guide\nhistory\nhistory 1011\nshow 1010\nlizard 4\ngo 3\nhistory 43\nshow 44\nquit"
   ask(net.connect("127.0.0.1", port), lines, "Goodbye.\n")
 }
 
@@ -107,10 +116,15 @@ fn main() {
   if not seen.contains("`- 4, Russet Iguana") { panic("the lizard's room was lost") }
   fight_over_toe(port)
   make_long_history(port)
+  mirror_often(port)
   past = browse(port)
   if not past.contains("Step 2009: r24 restored step 9.") { panic("a restore was lost") }
   if not past.contains("Step 1010: r12 restored step 0.\nStep 9: ") {
     panic("the wrong steps were kept")
+  }
+
+  if not past.contains("Step 43: m0 mirrored the tile.\nStep 0: ") {
+    panic("the wrong mirrors were kept")
   }
 
   _ = exec.stop(second, :kill, 10s)
