@@ -53,7 +53,14 @@ pub table Pattern.mirrored(self) -> Pattern {
 }
 
 // Whether the two are the same, or differ only in which way their quarter turns go.
-pub fn Pattern.is_like(self, other: Pattern) -> Bool { other == self or other == @mirrored() }
+pub fn Pattern.is_like(self, other: Pattern) -> Bool {
+  claim result
+    == (other == self
+      or (self is :quarter_turn | :reversed_quarter_turn
+        and other is :quarter_turn | :reversed_quarter_turn))
+
+  other == self or other == @mirrored()
+}
 
 // The slot that's in the same row of the home block, as far from its other side.
 pub fn mirrored_slot(slot: Slot) -> Slot { slot / side * side + (side - 1 - slot % side) }
@@ -116,6 +123,18 @@ pub proof fn carrying_keeps_slot(pattern: Pattern, block: Block, from: Square, t
     prove in_block(to) == turned(in_block(from), turns)
     prove pattern.turns(block_of(to)) == (pattern.turns(block_of(from)) + turns) % 4
   }
+}
+
+pub proof fn mirror_keeps_matches(pattern: Pattern, square: Square, image: Square) {
+  require image.x == side - 1 - square.x, image.y == square.y
+
+  claim pattern.mirrored().slot_of(image) == mirrored_slot(pattern.slot_of(square))
+
+  (block, own) = (block_of(square), mirrored(home_square(pattern.slot_of(square))))
+  opposite = Block { ..block, column: -block.column }
+  prove pattern.mirrored().carries(opposite, own, image)
+  carrying_keeps_slot(pattern.mirrored(), opposite, own, image)
+  prove pattern.mirrored().slot_of(own) == mirrored_slot(pattern.slot_of(square))
 }
 
 pub proof fn one_block_carries(pattern: Pattern, a: Block, b: Block, from: Square, to: Square) {

@@ -178,6 +178,13 @@ pub spec fn has_at(squares: [Square], x: Int, y: Int) -> Bool {
   any square in squares { square.x == x and square.y == y }
 }
 
+// Each square of one has a partner in the other: in the same row, and as far to the other side of
+// the line between columns m and n, where x is 2 and 3.
+pub spec fn is_mirror_image(image: [Square], shape: [Square]) -> Bool {
+  (every at in shape { has_at(image, 5 - at.x, at.y) })
+    and every at in image { has_at(shape, 5 - at.x, at.y) }
+}
+
 spec fn is_hemmed_in(at: Square, pocket: [Square], shape: [Square]) -> Bool {
   (has_at(pocket, at.x - 1, at.y) or has_at(shape, at.x - 1, at.y))
     and (has_at(pocket, at.x + 1, at.y) or has_at(shape, at.x + 1, at.y))

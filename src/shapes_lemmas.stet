@@ -88,3 +88,42 @@ pub proof fn pocket_is_surrounded(pocket: [Square], shape: [Square], frame: Rect
   if pocket.min_by(at => at.y) is some(furthest) { prove frame.top < furthest.y }
   if pocket.max_by(at => at.y) is some(furthest) { prove furthest.y < frame.bottom }
 }
+
+// ## Mirrors
+
+// A split or a hole in the image would be one in the shape too.
+pub proof fn mirror_keeps_whole(image: [Square], shape: [Square]) {
+  require is_mirror_image(image, shape)
+
+  claim if is_one_piece(shape) { is_one_piece(image) }
+  claim if has_no_holes(shape) { has_no_holes(image) }
+
+  prove every part: [Square] {
+    if is_one_piece(shape)
+        and is_isolated(part, image)
+        and any square in image { part.has(square) } {
+      is_within(image, part)
+    }
+  } by {
+    back = shape.filter(at => has_at(part, 5 - at.x, at.y))
+    prove is_isolated(back, shape)
+    prove any square in shape { back.has(square) }
+    prove is_within(shape, back)
+  }
+
+  prove every pocket: [Square] {
+    if has_no_holes(shape) and is_walled_in(pocket, image) { pocket.is_empty() }
+  } by {
+    frame = Rectangle {
+      left: 5 - Int.max_value(),
+      top: Int.min_value(),
+      right: Int.max_value(),
+      bottom: Int.max_value(),
+    }
+
+    pocket_is_surrounded(pocket, image, frame)
+    back = pocket.map(at => Square { x: 5 - at.x, y: at.y })
+    prove is_mirror_image(pocket, back)
+    prove is_walled_in(back, shape)
+  }
+}

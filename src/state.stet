@@ -7,8 +7,8 @@ import ./anatomy { is_well_formed }
 import ./grid { Square }
 import ./lizard
 import ./pattern { founding_patterns }
-import ./shapes { are_same_squares }
-import ./tile { is_mirror_image, is_only_loss, Tile }
+import ./shapes { are_same_squares, is_mirror_image }
+import ./tile { is_only_loss, Tile }
 
 pub const max_rooms = 100_000
 

@@ -2,12 +2,12 @@
 import server/store
 import ./grid { Rectangle, Square }
 import ./pattern {
-  area, Block, carrying_keeps_slot, home_square, mirrored, mirrored_slot, one_block_carries,
-  Pattern, side,
+  area, Block, carrying_keeps_slot, home_square, mirrored, mirrored_slot, mirror_keeps_matches,
+  one_block_carries, Pattern, side,
 }
 import ./shapes {
-  are_same_squares, has_at, has_every_hole, has_no_holes, is_cut_off, is_isolated, is_one_piece,
-  is_walled_in,
+  are_same_squares, has_every_hole, has_no_holes, is_cut_off, is_isolated, is_mirror_image,
+  is_one_piece, is_walled_in, is_within,
 }
 
 // A tile has one square for each slot, which is why its copies always fit together.
@@ -132,13 +132,6 @@ pub fn Tile.pushed(self, square: Square) -> Tile fails Refusal {
   Tile { pattern: @pattern, squares }
 }
 
-// Each square of one has a partner in the other: in the same row, and as far to the other side of
-// the line between columns m and n, where x is 2 and 3.
-pub spec fn is_mirror_image(image: [Square], shape: [Square]) -> Bool {
-  (every at in shape { has_at(image, 5 - at.x, at.y) })
-    and every at in image { has_at(shape, 5 - at.x, at.y) }
-}
-
 // Returns the tile turned over, left for right. Its pattern turns over with it, since a mirror
 // image seldom fits the pinwheels that the tile grew in.
 pub fn Tile.mirrored(self) -> Tile {
@@ -146,12 +139,23 @@ pub fn Tile.mirrored(self) -> Tile {
   claim if @is_whole() { result.is_whole() }
 
   squares = List.filled_by(area, slot => mirrored(@squares[mirrored_slot(slot)]))
+  prove every slot, square in squares { @pattern.mirrored().slot_of(square) == slot } by {
+    mirror_keeps_matches(@pattern, @squares[mirrored_slot(slot)], square)
+  }
+
+  prove every slot, square in @squares { squares[mirrored_slot(slot)] == mirrored(square) }
+  proof shapes.mirror_keeps_whole(squares, @squares)
   Tile { pattern: @pattern.mirrored(), squares }
 }
 
 // The order of a tile's squares depends on its pattern, so the lists can't just be compared.
 pub fn Tile.has_same_squares(self, other: Tile) -> Bool {
   claim result == are_same_squares(@squares, other.squares)
+
+  prove if is_within(@squares, other.squares) { is_within(other.squares, @squares) } by {
+    area_never_changes(self)
+    pigeonhole(@squares, square => square, other.squares)
+  }
 
   @squares.all(square => other.squares.has(square))
 }
@@ -166,6 +170,23 @@ pub fn Tile.border(self) -> List<Square> {
 // **Matching.** The square that a push takes is the one that the neighboring copy had there.
 pub proof fn push_takes_from_neighbor(tile: Tile, square: Square) {
   claim tile.pattern.carries(tile.copy_at(square), tile.matching(square), square)
+}
+
+// **Mirroring twice.** A second mirror is refused no more than the first, and gives back the same
+// tile.
+pub proof fn mirror_undoes_itself(tile: Tile) {
+  claim tile.mirrored().mirrored() == tile
+  claim is_mirror_image(tile.mirrored().squares, tile.mirrored().squares)
+    == is_mirror_image(tile.squares, tile.squares)
+}
+
+// **The copies follow.** After a mirror, the whole floor is the mirror image of what it was.
+pub proof fn copies_follow_mirror(tile: Tile, block: Block, square: Square) {
+  require tile.covers(block, square)
+
+  claim if tile.mirrored() returns image and mirrored(square) returns opposite {
+    image.covers(Block { ..block, column: -block.column }, opposite)
+  }
 }
 
 // **Area.** Every tile has the same number of squares, and none is counted twice.
