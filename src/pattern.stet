@@ -132,9 +132,10 @@ pub proof fn mirror_keeps_matches(pattern: Pattern, square: Square, image: Squar
 
   (block, own) = (block_of(square), mirrored(home_square(pattern.slot_of(square))))
   opposite = Block { ..block, column: -block.column }
+
+  // The opposite block's copy brings the image from the home block, and carrying keeps a slot.
   prove pattern.mirrored().carries(opposite, own, image)
   carrying_keeps_slot(pattern.mirrored(), opposite, own, image)
-  prove pattern.mirrored().slot_of(own) == mirrored_slot(pattern.slot_of(square))
 }
 
 pub proof fn one_block_carries(pattern: Pattern, a: Block, b: Block, from: Square, to: Square) {

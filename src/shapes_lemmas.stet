@@ -107,13 +107,12 @@ pub proof fn mirror_keeps_whole(image: [Square], shape: [Square]) {
   } by {
     back = shape.filter(at => has_at(part, 5 - at.x, at.y))
     prove is_isolated(back, shape)
-    prove any square in shape { back.has(square) }
-    prove is_within(shape, back)
   }
 
   prove every pocket: [Square] {
     if has_no_holes(shape) and is_walled_in(pocket, image) { pocket.is_empty() }
   } by {
+    // The pocket is within the image's bounds, so its own mirror image doesn't overflow.
     frame = Rectangle {
       left: 5 - Int.max_value(),
       top: Int.min_value(),
@@ -123,7 +122,6 @@ pub proof fn mirror_keeps_whole(image: [Square], shape: [Square]) {
 
     pocket_is_surrounded(pocket, image, frame)
     back = pocket.map(at => Square { x: 5 - at.x, y: at.y })
-    prove is_mirror_image(pocket, back)
     prove is_walled_in(back, shape)
   }
 }

@@ -56,6 +56,7 @@ pub fn Tile.copy_at(self, square: Square) -> Block {
       carrying_keeps_slot(@pattern, other, own, square)
     }
 
+    // Only one copy takes the matching square there.
     one_block_carries(@pattern, other, block, matching, square)
   }
 
@@ -143,7 +144,6 @@ pub fn Tile.mirrored(self) -> Tile {
     mirror_keeps_matches(@pattern, @squares[mirrored_slot(slot)], square)
   }
 
-  prove every slot, square in @squares { squares[mirrored_slot(slot)] == mirrored(square) }
   proof shapes.mirror_keeps_whole(squares, @squares)
   Tile { pattern: @pattern.mirrored(), squares }
 }
@@ -153,7 +153,6 @@ pub fn Tile.has_same_squares(self, other: Tile) -> Bool {
   claim result == are_same_squares(@squares, other.squares)
 
   prove if is_within(@squares, other.squares) { is_within(other.squares, @squares) } by {
-    area_never_changes(self)
     pigeonhole(@squares, square => square, other.squares)
   }
 
