@@ -49,30 +49,45 @@ To wake your first, push each of `q8 r8 s8 q10 r10 s10 p6 p5 o5` in turn in a ne
     13 --------::::::::::::------------::::::::::::-------- 13
 
 ## What's proved
-- In all three patterns, and whichever way the quarter turns go, each square of the floor is covered by exactly one copy of the tile.
+**The tile**
+- Each square of the floor is covered by exactly one copy of the tile. That holds in all three patterns, whichever way the quarter turns go.
 - A tile always has 36 different squares. A push adds its square, takes only the matching one, and reports those two.
-- Every saved floor is one piece with no holes, whether it's a founding hall, a variant, the result of a push, a restore or a mirror, or a past step.
-- In any room, a push of a new square is refused exactly when it would split the tile or enclose a hole, and then nothing changes. The refusal names the square that would have been taken. It marks as cut off just the squares outside the largest piece, and as enclosed just the squares of all the holes.
-- A shape passes for a lizard exactly when it has a body of at least 12 squares and at least five limbs, as NOTES.md defines them. A limb needn't touch the body. The body that's found is the largest, and each limb is found once.
-- Two lizards count as the same exactly when one can be turned and slid onto the other.
-- A push wakes a lizard exactly when the shape is well-formed and has never woken, the floor isn't resting, and a room is empty. The floor then rests, and a push ends that only by unmaking the shape.
-- The lizard paves the first empty room, with a variant that has the same pattern and at most three squares moved. No other room changes.
-- An accepted push, restore or mirror is its floor's next step, with the name that it was given, and a refused one changes nothing. A floor never changes without taking a step, and its newest step is the floor itself.
-- Any kept step can be restored, unless the floor has just those squares already. The floor gets that step's squares and copies, and rests exactly if it did then. No other room is paved or changed.
-- A mirror is refused exactly when it would leave the same squares. Otherwise each square moves to the opposite column of its row, every copy moves likewise, and the floor rests exactly if it did before. No lizard wakes, and no other room changes. A second mirror isn't refused, and gives back the same tile and copies.
-- No saved change alters a step or reuses its number. A floor always has step 0, its newest 1,000 steps and each one that woke a lizard, and no others. Looking one up by its number finds it exactly when it's kept.
-- Each new lizard's room names the step that woke it, and that step is there for good.
-- No saved change removes a floor, alters its parent, or alters its pattern except to reverse its quarter turns. After the founding halls, a change paves at most one room, which descends from an older floor that's well-formed. No two floors come from the same outline. Any command that's added later has to prove these too, and the rules above on which steps are kept and that they never change.
+- Every saved tile is one piece with no holes, in every room and at every step.
+- A push of a new square is refused exactly when it would split the tile or enclose a hole. The refusal names the square that would have been taken. It marks just the squares outside the largest piece, and those of the holes.
+
+**Lizards**
+- A shape is a lizard exactly when it has a body of at least 12 squares and at least five limbs, as NOTES.md defines them. The body is the largest thick piece. Each limb counts once, and needn't touch the body.
+- Two lizards count as the same exactly when one can be turned and slid onto the other. The same lizard never paves two rooms.
+- A push wakes a lizard exactly when it leaves one that has never woken, the floor isn't resting, and a room is empty.
+- A floor rests once its lizard has woken. A push ends that rest only if it leaves too small a body or too few limbs.
+- The lizard paves the first empty room, with a variant that has the same pattern and at most three squares moved. Apart from that, a push changes no other room.
+
+**Restores and mirrors**
+- Any kept step can be restored, unless the floor has just those squares already. The floor gets that step's squares and copies, and rests exactly if it did then.
+- A mirror is refused exactly when it would leave the same squares. Otherwise the tile and every copy are turned over, left for right, and the floor rests exactly if it did before.
+- A second mirror straight after the first isn't refused, and gives back the same tile and copies.
+- Neither a restore nor a mirror wakes a lizard, or changes another room.
+
+**Histories and the family tree**
+- An accepted push, restore or mirror is its floor's next step, saved with a player's name. A refused one changes nothing.
+- A floor never changes without taking a step, and is always as its newest step shows it.
+- A step never changes, and its number is never reused.
+- A floor keeps step 0, its newest 1,000 steps and each one that woke a lizard, and no others. Looking one up by its number finds it exactly when it's kept.
+- A lizard's room records the step that woke it, unless that was before floors had histories.
+- A floor is never removed, and never changes its parent. It keeps its pattern, except that its quarter turns may be reversed.
+- After the first three, rooms are paved one at a time, each from an older floor whose tile is a lizard at that moment.
 
 ## Where the proofs stop
 - They're about squares, and not text. Reading a command, finding the player's name and room and the square for a label, choosing the steps that `history` lists, and putting the answer into words and pictures are only tested.
-- They cover the calls that return, so they don't rule out a panic or an endless loop.
-- They take the store's word for how rows and indexes work. A push, a restore or a mirror that's allowed may still fail to be saved, and the player is told so.
-- The rules about all saved floors are proved from an empty data folder on. Floors that something else wrote there aren't checked for splits or holes.
+- They don't rule out a panic or an endless loop.
+- They assume that the store keeps and finds what it's given. A push, a restore or a mirror that's allowed may still fail to be saved, and the player is told so. If the store's log is cut short after a crash, the newest steps are lost, and their numbers are used again.
+- They start from an empty data folder. Floors that an older server or anything else wrote there aren't checked for splits or holes.
 - That the three patterns are the usual tilings by sliding, half turns and quarter turns is only tested.
 
 ## What's also checked as it runs
-Every save checks that no floor is removed or changes its pattern or its parent, that a new floor descends from an older one, and that no two floors come from the same outline. Every restore checks that its step has the floor's pattern, and the proof that a floor keeps its pattern relies on that. Both checks allow quarter turns to be reversed. Every tile that's loaded is checked to have 36 squares whose copies fit together.
+- Every save checks that no floor is removed or changes its parent or its pattern, that a new floor descends from an older one, and that no lizard has paved two rooms.
+- Every restore checks that its step has the floor's pattern. The proof that a floor keeps its pattern relies on this check. Both checks allow quarter turns to be reversed.
+- Every tile that's loaded is checked to have 36 squares whose copies fit together.
 
 ## What's only tested
-Everything else: the pictures and their labels, what players are told, the listings, names, news and its order, the time limits, players who act at once, that a history is in the order that players heard it, that older data opens, and that confirmed pushes, restores and mirrors survive crashes and a failing disk. So is that a mirror keeps a tile's body size and number of limbs, that a variant differs from its parent and lacks one limb if it can, and that outlines are still written as the saved ones were.
+Everything else: the pictures and their labels, what players are told, the listings, names, news and its order, the time limits, players who act at once, that a history is in the order that players heard it, that older data opens, and that confirmed pushes, restores and mirrors survive crashes and a failing disk. So is that a mirror keeps a tile's body size and number of limbs, that a variant differs from its parent and lacks one limb if it can, and that a lizard which an older server saved is still recognized.
