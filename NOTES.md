@@ -1,8 +1,6 @@
 # Notes
 
 ## Open questions
-- **Did the fourth case for mirrors mean to restore a forgotten step?** It has `restore 8` at step 1023, but room 1 forgot step 8 at step 1008, so the answer is `Step 8 is forgotten. Try: history`. The rule on forgetting stands. With `push o11` in its place, the floor gets step 8's shape, and the rest of the cases go as written.
-- **May a mirror reverse a floor's quarter turns?** In room 3's family, a mirrored tile seldom fits the pinwheels that it grew in, so keeping them would leave gaps and overlaps. The owner said that the copies follow the tile, so the pinwheels are mirrored too, and the floor is still said to be repeated by quarter turns. The other choice is to refuse most mirrors there.
 - **Should the same squares count as the same floor if the pinwheels differ?** For now they do, since the owner's refusals speak only of squares. So after `push`, `mirror` and a push back to the plain square, `restore 0` is refused in room 3, although its pinwheels are still reversed. Restoring a step with other squares from before the mirror turns them back.
 
 ## Rules that must always hold
@@ -47,4 +45,4 @@
 - A name is 1 to 20 ASCII letters or digits, put in lower case. It has no password, and is held only while its player is connected. It's saved with each of their steps. Speech and settings aren't saved.
 - A typo doesn't end the connection. Speech with a control character is treated as one.
 - Up to 1,000 players may connect. A line of over 1,024 bytes ends the connection, as does taking two minutes to give a name or finish a line. A name that's refused earns no more time. A named player may stay silent for ever.
-- After a burst of 100 commands, a player is slowed to ten a second. One who is 16 KB behind on news misses the rest, and is told so. If their connection is backed up and accepts nothing for a minute, it's ended.
+- After a burst of 100 commands, a player is slowed to ten a second. One who is 16 KB behind on news misses the rest, and is told so. That can happen to anyone when a full hall acts at once. If their connection is backed up and accepts nothing for a minute, it's ended.

@@ -1060,8 +1060,8 @@ fn play_mirror_cases() {
   expect picture_in(ask("bob", "mirror")) == picture_in(ask("bob", "show 9"))
   expect ask("bob", "history").starts_with("Step 1023: bob mirrored the tile.\n")
 
-  // A push after a mirror wakes one as usual. The owner's case begins by restoring step 8, but
-  // that's long forgotten, so Ann gets its shape by undoing step 9's push.
+  // A push after a mirror wakes one as usual. Step 8 is long forgotten, so Ann gets its shape by
+  // undoing step 9's push.
   expect ask("ann", "restore 8") == "Step 8 is forgotten. Try: history\n"
   expect tile_in(ask("ann", "push o11"))
     == square_with("q8 r8 s8 q10 r10 s10 p6 p5", "k8 l8 m8 k10 l10 m10 p12 p11")
