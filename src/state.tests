@@ -230,11 +230,14 @@ test "a restore across a mirror brings back the way that the quarter turns went"
   expect state.room(3).tile == after_pushes(:reversed_quarter_turn, "j8")
 }
 
-test "a restore is refused for the same squares, even if the quarter turns went the other way" {
+test "a restore brings back the way that the quarter turns went, even to the same squares" {
   var state = halls()
   expect state.play(3, "q8") == []
   state.mirror(3, "bob")
   expect state.play(3, "o12") == []
   expect state.room(3).tile == Tile(:reversed_quarter_turn)
+  expect state.restore(3, "bob", 3) fails SameShape {}
+  state.restore(3, "bob", 0)
+  expect state.room(3).tile == Tile(:quarter_turn)
   expect state.restore(3, "bob", 0) fails SameShape {}
 }
