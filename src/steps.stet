@@ -169,6 +169,12 @@ pub fn State.restore(edit self, number: RoomNumber, player: Str, step_number: St
       and restored == step_number
   }
 
+  // **Faithfulness.** Even if the restore is refused, every push now takes the square that it would
+  // have taken at that step.
+  claim if wanted is some(step) {
+    every square: Square { @room(number).tile.matching(square) == step.tile.matching(square) }
+  }
+
   // No other room is paved, lost or changed.
   claim every other: RoomNumber {
     if other != number { @rooms.get(other) == (old @rooms).get(other) }
