@@ -1,7 +1,7 @@
 # Notes
 
 ## Open questions
-- **Should the same squares count as the same floor if the pinwheels differ?** For now they do, since the owner's refusals speak only of squares. So after `push`, `mirror` and a push back to the plain square, `restore 0` is refused in room 3, although its pinwheels are still reversed. Restoring a step with other squares from before the mirror turns them back.
+None.
 
 ## Rules that must always hold
 1. Every square of a floor is covered by exactly one copy of its tile: no gaps, and no overlaps.
@@ -16,12 +16,13 @@
 10. Every lizard that has woken since floors had histories can be seen for ever, just as it woke.
 11. Mirroring twice, with nothing in between, leaves the floor as it was.
 12. A mirror never wakes a lizard, or changes another room or an earlier step.
+13. After a restore, whether it worked or the floor had that shape already, every push takes the square that it would have taken at that step.
 
 ## Other rules
 - A lizard has a body of at least 12 squares, and five limbs of three squares or more. A limb on a smaller thick part counts, so it needn't touch the body.
 - Each floor keeps one pattern for good, since a shape only fits the pattern that it grew in. So there's a founding hall for each pattern, and a family for each hall.
 - A mirror turns the tile over about the line between columns m and n, however far it has crept, and the copies with it. That reverses the way that quarter turns go, and so changes which square a later push takes. A restore brings back the way that they went at its step, and a variant's go as its parent's did when it woke.
-- A mirror is refused if it would leave just the same squares. The floor rests afterwards exactly if it did before, so a mirror image that's a new lizard waits for a push.
+- A mirror is refused if it would leave just the same squares, though it would have reversed their quarter turns. The floor rests afterwards exactly if it did before, so a mirror image that's a new lizard waits for a push.
 - After its lizard leaves, a floor rests until a push unmakes the shape, or it's restored to a step when it wasn't resting.
 - Anyone may push, restore or mirror any floor. There are no owners, locks or bans. Only each connection is slowed, and a visitor's share isn't limited.
 - Squares are joined only by their sides. A gap that's open only at a corner is a hole.
@@ -36,7 +37,7 @@
 - A floor keeps its newest 1,000 steps, and for good step 0 and each step that woke a lizard. It forgets the others, and never reuses a number.
 - `history` lists 20 kept steps, newest first, and gives the command for older ones if any remain.
 - `show` and `lizard` print a line and then the step's picture, without the heading and caption that `look` has. They use the labels of that time, and the player's present color setting.
-- A restore brings back a step's squares, and the floor rests exactly if it did then. It never wakes a lizard, calls one back or changes another room. It's refused if the floor has just those squares already, even if only one of the two was resting.
+- A restore brings back a step's squares, and the floor rests exactly if it did then. It never wakes a lizard, calls one back or changes another room. It's refused only if the floor has both those squares and that step's way of turning already, even if only one of the two was resting.
 - If a restore or a mirror takes a square out of view just as somebody pushes it, they're told that it isn't in view.
 - If a history can't be read, the player is told so. After the disk has been full, pushes, restores and mirrors may go on failing for a second once there's room.
 - Floors aren't checked for splits or holes as they load.

@@ -63,7 +63,8 @@ To wake your first, push each of `q8 r8 s8 q10 r10 s10 p6 p5 o5` in turn in a ne
 - The lizard paves the first empty room, with a variant that has the same pattern and at most three squares moved. Apart from that, a push changes no other room.
 
 **Restores and mirrors**
-- Any kept step can be restored, unless the floor has just those squares already. The floor gets that step's squares and copies, and rests exactly if it did then.
+- Any kept step can be restored, unless the floor has both its squares and its way of turning already. The floor gets that step's squares and copies, and rests exactly if it did then.
+- After a restore of a kept step, even one that's refused, every push takes the square that it would have taken at that step.
 - A mirror is refused exactly when it would leave the same squares. Otherwise the tile and every copy are turned over, left for right, and the floor rests exactly if it did before.
 - A second mirror straight after the first isn't refused, and gives back the same tile and copies.
 - Neither a restore nor a mirror wakes a lizard, or changes another room.

@@ -93,7 +93,8 @@ fn Model.push(edit self, player: Str, typed: Str) -> Bool {
 fn Model.restore(edit self, player: Str, number: Int) -> Bool {
   if not @keeps(number) { return false }
   step = @steps[number]
-  if Set.of(step.tile.squares) == Set.of(@now().tile.squares) { return false }
+  has_squares = Set.of(step.tile.squares) == Set.of(@now().tile.squares)
+  if has_squares and step.tile.pattern == @now().tile.pattern { return false }
   @steps.push(Snapshot { ..step, words: "{player} restored step {number}", has_woken: false })
   true
 }

@@ -147,19 +147,22 @@ pub fn State.steps(
   found
 }
 
-// The floor has just the squares that a restore or a mirror would give it.
+// The floor already has the tile that a restore would give it, or the squares that a mirror would.
 pub data SameShape {}
 
 pub fn State.restore(edit self, number: RoomNumber, player: Str, step_number: StepNumber) {
   spec was = (old self).room(number)
   spec wanted = (old self).kept(number, step_number)
 
-  // **Refusals.** Any kept step can be restored, unless the floor has just its squares already.
+  // **Refusals.** Any kept step can be restored, unless the floor has both its squares and its way
+  // of turning already.
   claim succeeds
-    == (wanted is some(step) and not are_same_squares(step.tile.squares, was.tile.squares))
+    == (wanted is some(step)
+      and not (are_same_squares(step.tile.squares, was.tile.squares)
+        and step.tile.pattern == was.tile.pattern))
   claim if fails { identical(self, old self) }
 
-  // **Restoring.** The floor gets that step's squares and its rest, as a new step by this player.
+  // **Restoring.** The floor gets that step's tile and its rest, as a new step by this player.
   claim if succeeds and wanted is some(step) {
     @room(number).tile == step.tile
       and @room(number).is_resting == step.is_resting
@@ -172,7 +175,9 @@ pub fn State.restore(edit self, number: RoomNumber, player: Str, step_number: St
   // **Faithfulness.** Even if the restore is refused, every push now takes the square that it would
   // have taken at that step.
   claim if wanted is some(step) {
-    every square: Square { @room(number).tile.matching(square) == step.tile.matching(square) }
+    every square: Square {
+      @room(number).tile.matching(square) == step.tile.matching(square)
+    }
   }
 
   // No other room is paved, lost or changed.
@@ -183,7 +188,7 @@ pub fn State.restore(edit self, number: RoomNumber, player: Str, step_number: St
   step = @step(number, step_number)
   now = @room(number).tile
   if not step.tile.pattern.is_like(now.pattern) { panic("a floor keeps its pattern") }
-  if step.tile.has_same_squares(now) { fail SameShape {} }
+  if step.tile == now { fail SameShape {} }
   @add_step(number, Step { ..step, deed: :restored(player, step_number) })
 }
 
