@@ -32,7 +32,7 @@ A lizard wakes when the tile has a thick body of at least 12 squares and at leas
 
 Each push, restore or mirror is a numbered step, which is saved with its player's name. A floor keeps its newest 1,000 steps, and keeps for good step 0 and each step that woke a lizard. A restore never wakes one, and another restore can undo it.
 
-A mirror never wakes one either. It turns the copies over with the tile, so on a floor of quarter turns they go the other way round afterwards. A tile that's its own mirror image can't be mirrored.
+A mirror never wakes one either. It turns the copies over with the tile, so on a floor of quarter turns they go the other way round afterwards, and a push takes a different square. While they go the other way from a new room 3's, the floor's heading, `rooms` and a founding hall's note in `tree` say `reversed quarter turns`. A restore brings back the way that they went at its step. A tile that's its own mirror image can't be mirrored.
 
 To wake your first, push each of `q8 r8 s8 q10 r10 s10 p6 p5 o5` in turn in a new room 1, and then `go 4`. The tile is `##`, its limbs are `@@`, and the rest are its copies:
 

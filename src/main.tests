@@ -824,7 +824,7 @@ test "a mirrored floor of quarter turns takes the opposite pushes, and so does i
     for label in "o6 o5 o4 m6 m5 m4".words() { _ = send("ann", "push {label}") }
     expect send("ann", "mirror").starts_with("""
       You mirrored the tile.
-      Room 3, Cobalt Anole: a founding hall, repeated by quarter turns.
+      Room 3, Cobalt Anole: a founding hall, repeated by reversed quarter turns.
       """)
     floor = send("ann", "look")
     power_loss()
@@ -839,7 +839,7 @@ test "a mirrored floor of quarter turns takes the opposite pushes, and so does i
     _ = send("bob", "restore 6")
     expect send("bob", "push j8").starts_with("You pushed out j8, and every copy gave up its l7.\n")
     expect send("bob", "lizard 4").ends_with(picture_in(woken))
-    expect send("bob", "go 4").contains("child of room 3, repeated by quarter turns.\n")
+    expect send("bob", "go 4").contains("child of room 3, repeated by reversed quarter turns.\n")
     expect send("bob", "tree").count("(quarter turns)") == 1
   })
 }
@@ -935,7 +935,7 @@ fn listed_steps(listing: Str) -> List<Int> {
   listing.lines().filter_map(line => line.strip_prefix("Step ")?.cut(':').0.to_int())
 }
 
-// These are the eight cases that the owner gave for histories, and then the six for mirrors.
+// These are the cases that the owner gave for histories, then for mirrors, and then for restores.
 test "a lizard is woken, spoiled, restored, still seen a thousand steps later, and mirrored" {
   set_time_limit(120s)
   with_players("ann bob", () => {
@@ -1027,6 +1027,10 @@ test "a lizard is woken, spoiled, restored, still seen a thousand steps later, a
     scenarios.close("bob")
     join("bob")
     play_mirror_cases()
+
+    scenarios.close("bob")
+    join("bob")
+    play_reversal_cases()
   })
 }
 
@@ -1087,4 +1091,61 @@ fn play_mirror_cases() {
   expect questions.map(question => ask("ann", question)) == answers
   expect tile_in(ask("ann", "restore 1019")) == square_with("j8", "p8")
   expect ask("ann", "history").starts_with("Step 1027: ann restored step 1019.\n")
+}
+
+// Makes each push, and returns the newest line of the floor's history.
+fn push_each(player: Str, labels: Str) -> Text {
+  for label in labels.words() {
+    expect ask(player, "push {label}").starts_with("You pushed out {label}, ")
+  }
+
+  ask(player, "history").cut('\n').0
+}
+
+// Ann and bob are in room 1. Six rooms are paved, and room 3 is at step 0.
+fn play_reversal_cases() {
+  usual = "Room 3, Cobalt Anole: a founding hall, repeated by quarter turns.\n"
+  reversed = "Room 3, Cobalt Anole: a founding hall, repeated by reversed quarter turns.\n"
+  same_shape = "Refused: the floor has that shape already.\n"
+
+  // A mirror reverses the turns, and the listings say so.
+  expect ask("ann", "go 3").starts_with(usual)
+  _ = ask("ann", "push q8")
+  expect ask("ann", "mirror").starts_with("You mirrored the tile.\n{reversed}")
+  expect ask("ann", "rooms")
+    .contains("\nRoom 2, Jade Skink: a founding hall, repeated by half turns.\n{reversed}")
+  expect ask("ann", "tree 3") == "3, Cobalt Anole (reversed quarter turns)  <- you are here\n"
+
+  // A restore turns them back, though the squares are the same.
+  expect push_each("ann", "o12").starts_with("Step 3: ")
+  floor = ask("ann", "look")
+  expect floor.starts_with(reversed) and tile_in(floor) == square_with("", "")
+  for line in ["mirror", "restore 3"] { expect ask("ann", line) == same_shape }
+  expect ask("ann", "restore 0").starts_with("You restored step 0.\n{usual}")
+  expect ask("ann", "history").starts_with("Step 4: ann restored step 0.\n")
+  expect ask("ann", "restore 0") == same_shape
+  expect ask("ann", "push q8").starts_with("You pushed out q8, and every copy gave up its l12.\n")
+
+  // A lizard's room keeps the turns that it woke with.
+  _ = ask("ann", "restore 0")
+  expect ask("ann", "restore 3").starts_with("You restored step 3.\n{reversed}")
+  expect push_each("ann", "q12 q8") == "Step 9: ann pushed out q8, giving up o7."
+  expect push_each("ann", "q10 n6 n5 l6 l5")
+    == "Step 14: ann pushed out l5, giving up o11, and woke the lizard of room 7."
+  _ = ask("ann", "restore 0")
+  listing = ask("ann", "rooms")
+  expect listing.contains(usual)
+  expect listing.contains(
+    "\nRoom 7, Indigo Basilisk: child of room 3, repeated by reversed quarter turns.\n"
+  )
+
+  scenarios.kill()
+  start([])
+  scenarios.close("ann")
+  join("ann")
+  expect ask("ann", "rooms") == listing
+  _ = ask("ann", "go 3")
+  _ = ask("ann", "restore 3")
+  expect ask("ann", "history").starts_with("Step 16: ann restored step 3.\n")
+  expect ask("ann", "push q8").starts_with("You pushed out q8, and every copy gave up its o7.\n")
 }

@@ -12,7 +12,7 @@ pub table Pattern       | title: Str {
   slide                 | "sliding"
   half_turn             | "half turns"
   quarter_turn          | "quarter turns"
-  reversed_quarter_turn | "quarter turns"
+  reversed_quarter_turn | "reversed quarter turns"
 }
 
 // Each of these has a founding hall. A floor only gets reversed quarter turns from a mirror.
