@@ -108,6 +108,20 @@ fn lacks_one_limb(tile: Tile) -> Bool {
   found.body.size >= 12 and found.limbs.size == 4
 }
 
+test "a variant is one limb short even where the most promising pushes lead away from that" {
+  set_time_limit(120s)
+  parent = after_pushes(
+    :slide,
+    each(
+      "o6 m6 k6 m5 k5 n13 m4 k4 k3 n14 j3 j2",
+      "j8 j11 j9 l6 m6 q10 q12 q9 n13 q13 r9 n14 r13 m5 n15 l9",
+    ),
+  )
+  variants = List.filled_by(100, seed => variant(parent, u64(seed)))
+  expect variants.count(child => not lacks_one_limb(child)) == 0
+  expect Set.of(variants.map(child => outline(child.squares))).size >= 15
+}
+
 // Whether the child is a push past a tile from which no move of a parent's square meets the aim.
 fn had_no_choice(child: Tile, parent: Tile) -> Bool {
   parent.squares.any(lost => {
