@@ -71,6 +71,13 @@ pub spec fn is_well_formed(shape: [Square]) -> Bool {
     and any limbs: [List<Square>] { are_limbs(limbs, shape) and limbs.size >= 5 }
 }
 
+// It has a body and four limbs, and no more.
+pub spec fn is_one_limb_short(shape: [Square]) -> Bool {
+  (any body: [Square] { is_full_body(body, shape) })
+    and (any limbs: [List<Square>] { are_limbs(limbs, shape) and limbs.size >= 4 })
+    and not is_well_formed(shape)
+}
+
 // ## Applying them
 
 pub data Anatomy { body: List<Square>, limbs: List<List<Square>> }

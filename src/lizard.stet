@@ -2,9 +2,10 @@
 part lizard_lemmas
 
 import random
-import ./anatomy
+import ./anatomy { is_one_limb_short, is_well_formed }
 import ./grid { Rectangle, Square }
-import ./pattern { side, turned, Turns }
+import ./pattern { Pattern, side, turned, Turns }
+import ./shapes { has_no_holes, is_one_piece }
 import ./tile { Tile }
 
 const squares_moved = 3
@@ -105,12 +106,35 @@ spec fn count_new(tile: Tile, parent: Tile) -> Int {
   tile.squares.count(square => not parent.squares.has(square))
 }
 
+// Whether this many allowed pushes or fewer, beginning with `first`, can leave a tile's shape one
+// limb short.
+spec fn leads_to_one_short(pattern: Pattern, shape: [Square], first: Square, pushes: Int) -> Bool {
+  if pushes < 1 or shape.size != 36 { return false }
+  next = shape.with_item_at(pattern.slot_of(first), first)
+  not shape.has(first)
+    and is_one_piece(next)
+    and has_no_holes(next)
+    and (is_one_limb_short(next)
+      or any second: Square { leads_to_one_short(pattern, next, second, pushes - 1) })
+}
+
+spec fn can_leave_one_short(tile: Tile, pushes: Int) -> Bool {
+  any first: Square {
+    leads_to_one_short(tile.pattern, tile.squares, first, pushes)
+  }
+}
+
 // Moves a few different squares by ordinary pushes. It aims for a shape that's one limb short of
 // waking, so that the new room's visitors have something to finish.
 pub fn variant(parent: Tile, seed: u64) -> Tile {
   claim result.pattern == parent.pattern
   claim if parent.is_whole() { result.is_whole() }
   claim count_new(result, parent) <= 3
+
+  // **Nearly finished.** It's one limb short whenever three pushes or fewer can make it so.
+  claim if is_well_formed(parent.squares) and can_leave_one_short(parent, 3) {
+    is_one_limb_short(result.squares)
+  }
 
   var tile = copy parent, rng = random.new(seed)
   for moved in 0..squares_moved {
