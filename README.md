@@ -30,6 +30,8 @@ Rooms 1, 2 and 3 start out paved with a 6 by 6 square, which is repeated by slid
 
 A lizard wakes when the tile has a thick body of at least 12 squares and at least five narrow limbs, each of three squares or more. It walks to an empty room, and paves it with a variant of itself for players to finish. Each shape wakes only once.
 
+A variant is random, and has at most three squares moved. Whenever one, two or three allowed pushes could leave the lizard a body of at least 12 squares and exactly four limbs, its variant has those. If none could, the variant only differs from the lizard, and is one piece with no holes.
+
 Each push, restore or mirror is a numbered step, which is saved with its player's name. A floor keeps its newest 1,000 steps, and keeps for good step 0 and each step that woke a lizard. A restore never wakes one, and another restore can undo it.
 
 A mirror never wakes one either. It turns the copies over with the tile, so on a floor of quarter turns they go the other way round afterwards, and a push takes a different square. While they go the other way from a new room 3's, the floor's heading, `rooms` and a founding hall's note in `tree` say `reversed quarter turns`. A restore brings back the way that they went at its step. A tile that's its own mirror image can't be mirrored.
@@ -61,6 +63,7 @@ To wake your first, push each of `q8 r8 s8 q10 r10 s10 p6 p5 o5` in turn in a ne
 - A push wakes a lizard exactly when it leaves one that has never woken, the floor isn't resting, and a room is empty.
 - A floor rests once its lizard has woken. A push ends that rest only if it leaves too small a body or too few limbs.
 - The lizard paves the first empty room, with a variant that has the same pattern and at most three squares moved. Apart from that, a push changes no other room.
+- A variant has a body of at least 12 squares and exactly four limbs, whenever one, two or three allowed pushes could leave its lizard so.
 
 **Restores and mirrors**
 - Any kept step can be restored, unless the floor has both its squares and its way of turning already. The floor gets that step's squares and copies, and rests exactly if it did then.
@@ -91,4 +94,4 @@ To wake your first, push each of `q8 r8 s8 q10 r10 s10 p6 p5 o5` in turn in a ne
 - Every tile that's loaded is checked to have 36 squares whose copies fit together.
 
 ## What's only tested
-Everything else: the pictures and their labels, what players are told, the listings, names, news and its order, the time limits, players who act at once, that a history is in the order that players heard it, that older data opens, and that confirmed pushes, restores and mirrors survive crashes and a failing disk. So is that a mirror keeps a tile's body size and number of limbs, that a variant differs from its parent and lacks one limb if it can, and that a lizard which an older server saved is still recognized.
+Everything else: the pictures and their labels, what players are told, the listings, names, news and its order, the time limits, players who act at once, that a history is in the order that players heard it, that older data opens, and that confirmed pushes, restores and mirrors survive crashes and a failing disk. So is that a mirror keeps a tile's body size and number of limbs, that variants are random and differ from their parents, and that a lizard which an older server saved is still recognized.

@@ -6,6 +6,7 @@ proof fn counts_decide(shape: [Square], body: [Square], limbs: [List<Square>]) {
   require are_limbs(limbs, shape), has_every_limb(limbs, shape)
 
   claim is_well_formed(shape) == (body.size >= 12 and limbs.size >= 5)
+  claim is_one_limb_short(shape) == (body.size >= 12 and limbs.size == 4)
 
   prove every others: [List<Square>] {
     if are_limbs(others, shape) { others.size <= limbs.size }

@@ -6,7 +6,7 @@ import ./anatomy { is_one_limb_short, is_well_formed }
 import ./grid { Rectangle, Square }
 import ./pattern { Pattern, side, turned, Turns }
 import ./shapes { has_no_holes, is_one_piece }
-import ./tile { Tile }
+import ./tile { push_is_beside, Tile }
 
 const squares_moved = 3
 
@@ -124,7 +124,7 @@ spec fn can_leave_one_short(tile: Tile, pushes: Int) -> Bool {
   }
 }
 
-// Moves a few different squares by ordinary pushes. It aims for a shape that's one limb short of
+// Moves up to three squares by ordinary pushes. It aims for a shape that's one limb short of
 // waking, so that the new room's visitors have something to finish.
 pub fn variant(parent: Tile, seed: u64) -> Tile {
   claim result.pattern == parent.pattern
@@ -145,7 +145,56 @@ pub fn variant(parent: Tile, seed: u64) -> Tile {
     tile = choices.min_by(distance_from_aim) else break
   }
 
-  tile
+  // Taking the most promising push each time is quick, but now and then it leads a lizard astray.
+  is_astray =
+    anatomy.of(parent.squares).is_lizard() and not anatomy.of(tile.squares).lacks_one_limb()
+  if is_astray and search(parent, squares_moved, edit rng) is some(found) { found } else { tile }
+}
+
+// Tries every series of up to this many pushes, in a random order, until one leaves the tile one
+// limb short.
+fn search(tile: Tile, pushes: Int, edit rng: random.Rng) -> Tile? {
+  require pushes >= 1
+
+  claim (result is not none) == can_leave_one_short(tile, pushes)
+  claim if result is some(found) {
+    is_one_limb_short(found.squares)
+      and found.pattern == tile.pattern
+      and found.is_whole()
+      and every parent: Tile { count_new(found, parent) <= count_new(tile, parent) + pushes }
+  }
+
+  var border = tile.border()
+  rng.shuffle(edit border)
+  for done, square in border {
+    invariant every at in 0..done {
+      not leads_to_one_short(tile.pattern, tile.squares, border[at], pushes)
+    }
+
+    // Looking for holes is the slow part of a push, so it's left for the shapes that are worth it.
+    shape = tile.shape_with(square)
+    if not shapes.cut_off(shape).is_empty() { continue }
+    is_found = anatomy.of(shape).lacks_one_limb()
+    if not is_found and pushes == 1 { continue }
+
+    next = tile.pushed(square) catch _ { continue }
+    prove if is_found or can_leave_one_short(next, pushes - 1) {
+      leads_to_one_short(tile.pattern, tile.squares, square, pushes)
+    }
+
+    if is_found { return next }
+
+    // allow(may-not-terminate): it goes no deeper than `pushes`.
+    if search(next, pushes - 1, edit rng) is some(found) { return found }
+  }
+
+  prove every first: Square {
+    if leads_to_one_short(tile.pattern, tile.squares, first, pushes) { border.has(first) }
+  } by {
+    push_is_beside(tile, first)
+  }
+
+  none
 }
 
 // The tiles that one more push can make, without moving a square for the second time.

@@ -122,28 +122,36 @@ test "a variant is one limb short even where the most promising pushes lead away
   expect Set.of(variants.map(child => outline(child.squares))).size >= 15
 }
 
-// Whether the child is a push past a tile from which no move of a parent's square meets the aim.
-fn had_no_choice(child: Tile, parent: Tile) -> Bool {
-  parent.squares.any(lost => {
-    before = child.pushed(lost) catch _ { return false }
-    before.border().all(square => {
-      other = before.pushed(square) catch _ { return true }
-      not (parent.squares.has(before.matching(square)) and lacks_one_limb(other))
-    })
-  })
+// A long hunt found no lizards that fewer series of pushes leave one limb short.
+test "a variant is one limb short even where few pushes could make it so" {
+  set_time_limit(120s)
+  (pattern, labels) = each(
+    (Pattern.slide, "q8 j9 j11 q12 i9 q13 r13 i11 s13 t13 u13 h9 v13 h11"),
+    (Pattern.half_turn, "j10 o13 p13 q13 q14 r14 s14 t14 u14 u15 u16 u17 r15 r13 r16 n6 s16"),
+    (Pattern.quarter_turn, "q8 o13 p13 k13 r8 q10 k14 s8 k15 m13 t8 l15 r10"),
+  )
+  grown = after_pushes(pattern, labels)
+  for parent in [grown, grown.mirrored()] {
+    expect anatomy.of(parent.squares).is_lizard()
+    for seed in 0..10 { expect lacks_one_limb(variant(parent, u64(seed))) }
+  }
 }
 
-// With sliding and the first seed, one variant has no choice, and lacks two limbs.
-test "for ten generations, each variant moves three squares, and lacks one limb if it can" {
+test "the search gives up on a tile that three pushes can't leave one limb short" {
+  var rng = random.new(1)
+  expect search(Tile(:slide), 3, edit rng) is none
+}
+
+test "for ten generations, each variant moves one to three squares, and lacks one limb" {
   set_time_limit(120s)
   var child = Tile(each(Pattern.all)), rng = random.new(each(1, 2))
   for _ in 0..10 {
     parent = finished(child, edit rng)
     child = variant(parent, u64(rng.below(1_000_000)))
     expect is_sound(Set.of(child.squares))
-    expect child.squares.count(square => not parent.squares.has(square)) == 3
+    expect 1 <= child.squares.count(square => not parent.squares.has(square)) <= 3
     expect not anatomy.of(child.squares).is_lizard()
-    expect lacks_one_limb(child) or had_no_choice(child, parent)
+    expect lacks_one_limb(child)
   }
 }
 

@@ -935,7 +935,8 @@ fn listed_steps(listing: Str) -> List<Int> {
   listing.lines().filter_map(line => line.strip_prefix("Step ")?.cut(':').0.to_int())
 }
 
-// These are the cases that the owner gave for histories, then for mirrors, and then for restores.
+// These are the cases that the owner gave for histories, for mirrors, and for restores and
+// variants.
 test "a lizard is woken, spoiled, restored, still seen a thousand steps later, and mirrored" {
   set_time_limit(120s)
   with_players("ann bob", () => {
@@ -1139,11 +1140,26 @@ fn play_reversal_cases() {
     "\nRoom 7, Indigo Basilisk: child of room 3, repeated by reversed quarter turns.\n"
   )
 
+  // These two lizards' variants lack just one limb, whichever are drawn.
+  _ = ask("bob", "restore 0")
+  expect push_each("bob", "o6 m6 k6 m5 k5 n13 m4 k4 k3 n14 j3 j2")
+    == "Step 1040: bob pushed out j2, giving up p8, and woke the lizard of room 8."
+  _ = ask("bob", "restore 0")
+  expect push_each("bob", "j8 j11 j9 l6 m6 q10 q12 q9 n13 q13 r9 n14 r13 m5 n15 l9")
+    == "Step 1057: bob pushed out l9, giving up r9, and woke the lizard of room 9."
+  for room in [8, 9] {
+    caption =
+      ask("bob", "go {room}").cut_text("\nBody: ").1 else panic("the variant is well-formed")
+    expect caption.cut(' ').0.to_int() is some(body) and body >= 12
+    expect caption.ends_with(" Limbs @@: 4 (needs 5).\n")
+  }
+
+  rooms = ask("ann", "rooms")
   scenarios.kill()
   start([])
   scenarios.close("ann")
   join("ann")
-  expect ask("ann", "rooms") == listing
+  expect ask("ann", "rooms") == rooms
   _ = ask("ann", "go 3")
   _ = ask("ann", "restore 3")
   expect ask("ann", "history").starts_with("Step 16: ann restored step 3.\n")

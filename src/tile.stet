@@ -6,8 +6,8 @@ import ./pattern {
   one_block_carries, Pattern, side,
 }
 import ./shapes {
-  are_same_squares, has_every_hole, has_no_holes, is_cut_off, is_isolated, is_mirror_image,
-  is_one_piece, is_walled_in, is_within,
+  are_same_squares, has_every_hole, has_no_holes, has_no_repeats, is_cut_off, is_isolated,
+  is_mirror_image, is_one_piece, is_walled_in, is_within,
 }
 
 // A tile has one square for each slot, which is why its copies always fit together.
@@ -85,6 +85,16 @@ pub spec fn is_only_loss(taken: Square, before: [Square], after: [Square]) -> Bo
   before.has(taken) and every square in before { after.has(square) == (square != taken) }
 }
 
+// The shape that a push would leave, whether or not it's allowed.
+pub fn Tile.shape_with(self, square: Square) -> List<Square> {
+  claim result == @squares.with_item_at(@pattern.slot_of(square), square)
+  claim has_no_repeats(result)
+
+  var squares = copy @squares
+  squares[@pattern.slot_of(square)] = square
+  squares
+}
+
 // Returns the tile with a square pushed out. A neighboring copy gives up that square, and so every
 // copy gives up the matching one.
 pub fn Tile.pushed(self, square: Square) -> Tile fails Refusal {
@@ -123,8 +133,7 @@ pub fn Tile.pushed(self, square: Square) -> Tile fails Refusal {
 
   if @squares.has(square) { fail Refusal.already_in_tile }
 
-  var squares = copy @squares
-  squares[@pattern.slot_of(square)] = square
+  squares = @shape_with(square)
   (cut_off, enclosed) = (shapes.cut_off(squares), shapes.enclosed(squares))
   if not cut_off.is_empty() or not enclosed.is_empty() {
     fail Refusal.would_break(Damage { taken: @matching(square), shape: squares, cut_off, enclosed })
@@ -161,9 +170,40 @@ pub fn Tile.has_same_squares(self, other: Tile) -> Bool {
 
 // The squares beside the tile, which are the only ones worth pushing.
 pub fn Tile.border(self) -> List<Square> {
+  claim every square: Square {
+    if not @squares.has(square) and any own in @squares { square.touches(own) } {
+      result.has(square)
+    }
+  }
+
   var beside = Set<Square>()
-  for square in @squares { beside.extend(square.neighbors()) }
+  for done, own in @squares {
+    invariant every square: Square {
+      every at in 0..done {
+        if square.touches(@squares[at]) { beside.has(square) }
+      }
+    }
+
+    beside.extend(own.neighbors())
+  }
+
   beside.keys().filter(square => not @squares.has(square))
+}
+
+// A square that isn't beside the tile would be a piece by itself.
+pub proof fn push_is_beside(tile: Tile, square: Square) {
+  spec slot = tile.pattern.slot_of(square)
+  spec swapped = tile.squares.with_item_at(slot, square)
+
+  claim if is_one_piece(swapped) {
+    any own in tile.squares { square.touches(own) }
+  }
+
+  if not any own in tile.squares { square.touches(own) } {
+    prove is_isolated([square], swapped)
+    prove swapped[slot] == square
+    prove swapped[if slot == 0 { 1 } else { 0 }] != square
+  }
 }
 
 // **Matching.** The square that a push takes is the one that the neighboring copy had there.
