@@ -148,6 +148,10 @@ test "the store refuses to lose a floor or to rewrite the family tree" {
   expect not is_allowed(state => state.rooms.put(5, Room { tile: Tile(:slide) }))
 }
 
+test "the store refuses a change that just reverses a floor's quarter turns" {
+  expect not is_allowed(state => state.rooms.put(3, Room { tile: Tile(:reversed_quarter_turn) }))
+}
+
 test "a restore brings back a step's squares and its rest, and never wakes a lizard" {
   var state = halls()
   expect state.play(1, "{pushes_to_lizard(:slide)} t8 n8 o11 o5") == [4]
