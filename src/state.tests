@@ -126,6 +126,10 @@ test "a variant that's born well-formed stirs, and wakes at a push that keeps it
 fn is_allowed(make_edit: fn(edit State)) -> Bool {
   var before = halls()
   before.rooms.insert(4, child_of(1, :slide))
+  is_allowed_from(before, make_edit)
+}
+
+fn is_allowed_from(before: State, make_edit: fn(edit State)) -> Bool {
   var after = copy before, tx = saved_state.fake_tx("", Moment.epoch())
   make_edit(edit after)
   saved_state.run_rules(before, after, edit tx)
@@ -244,4 +248,56 @@ test "a restore brings back the way that the quarter turns went, even to the sam
   state.restore(3, "bob", 0)
   expect state.room(3).tile == Tile(:quarter_turn)
   expect state.restore(3, "bob", 0) fails SameShape {}
+}
+
+// Room 3 has the plain square at steps 0 and 3, and a toe at 1 and 2. It's reversed from step 2.
+fn mirrored_hall() -> State {
+  var state = halls()
+  expect state.play(3, "q8") == []
+  state.mirror(3, "bob")
+  expect state.play(3, "o12") == []
+  state
+}
+
+test "the store lets a pattern change only in a new step that's a true mirror or restore" {
+  var before = mirrored_hall()
+  match each(0..4) {
+    0 => {}
+    1 => before.restore(3, "ann", 1)
+    2 => before.restore(3, "ann", 2)
+    else => {
+      before.restore(3, "ann", 2)
+      before.mirror(3, "ann")
+    }
+  }
+
+  was = before.room(3)
+  past = List.filled_by(was.step_number + 1, number => before.step(3, number).tile)
+  tiles = past
+    + Pattern.all.map(pattern => Tile(pattern))
+    + [after_pushes(:quarter_turn, "q9"), after_pushes(:reversed_quarter_turn, "q9")]
+
+  // Each deed, with the one tile for which it may change the pattern.
+  var deeds: List<(Deed, Tile?)> = [
+    (:began, none),
+    (before.step(3, 1).deed, none),
+    (:mirrored("ann"), was.tile.mirrored()),
+  ]
+  for number in 0..past.size + 2 { deeds.push((:restored("ann", number), past.get(number))) }
+
+  for (deed, due) in deeds {
+    for tile in tiles {
+      for is_new_step in [true, false] {
+        is_saved = is_allowed_from(before, state => {
+          if is_new_step {
+            state.add_step(3, Step { tile, is_resting: false, deed })
+          } else {
+            state.rooms.put(3, Room { ..was, tile, deed })
+          }
+        })
+
+        expect is_saved == (tile.pattern == was.tile.pattern or (is_new_step and due == tile))
+      }
+    }
+  }
 }
