@@ -18,10 +18,11 @@ None.
 12. A mirror never wakes a lizard, or changes another room or an earlier step.
 13. After a restore, whether it worked or the floor had that shape already, every push takes the square that it would have taken at that step.
 14. A variant is just one limb short whenever three pushes or fewer can make it so.
+15. Only a mirror reverses a floor's quarter turns, or a restore that brings back its step's turns. Every other change keeps the pattern exactly, or isn't saved.
 
 ## Other rules
 - A lizard has a body of at least 12 squares, and five limbs of three squares or more. A limb on a smaller thick part counts, so it needn't touch the body.
-- Each floor keeps one pattern for good, since a shape only fits the pattern that it grew in. So there's a founding hall for each pattern, and a family for each hall.
+- Apart from which way its quarter turns go, each floor keeps one pattern for good, since a shape only fits the pattern that it grew in. So there's a founding hall for each pattern, and a family for each hall.
 - A mirror turns the tile over about the line between columns m and n, however far it has crept, and the copies with it. That reverses the way that quarter turns go, and so changes which square a later push takes. A restore brings back the way that they went at its step, and a variant's go as its parent's did when it woke.
 - A mirror is refused if it would leave just the same squares, though it would have reversed their quarter turns. The floor rests afterwards exactly if it did before, so a mirror image that's a new lizard waits for a push.
 - After its lizard leaves, a floor rests until a push unmakes the shape, or it's restored to a step when it wasn't resting.

@@ -78,7 +78,7 @@ To wake your first, push each of `q8 r8 s8 q10 r10 s10 p6 p5 o5` in turn in a ne
 - A step never changes, and its number is never reused.
 - A floor keeps step 0, its newest 1,000 steps and each one that woke a lizard, and no others. Looking one up by its number finds it exactly when it's kept.
 - A lizard's room records the step that woke it, unless that was before floors had histories.
-- A floor is never removed, and never changes its parent. It keeps its pattern, except that its quarter turns may be reversed.
+- A floor is never removed, and never changes its parent. It keeps its pattern exactly, except that a mirror reverses its quarter turns, and a restore brings back its step's.
 - After the first three, rooms are paved one at a time, each from an older floor whose tile is a lizard at that moment.
 
 ## Where the proofs stop
@@ -89,8 +89,9 @@ To wake your first, push each of `q8 r8 s8 q10 r10 s10 p6 p5 o5` in turn in a ne
 - That the three patterns are the usual tilings by sliding, half turns and quarter turns is only tested.
 
 ## What's also checked as it runs
-- Every save checks that no floor is removed or changes its parent or its pattern, that a new floor descends from an older one, and that no lizard has paved two rooms.
-- Every restore checks that its step has the floor's pattern. The proof that a floor keeps its pattern relies on this check. Both checks allow quarter turns to be reversed.
+- Every save checks that no floor is removed or changes its parent, that a new floor descends from an older one, and that no lizard has paved two rooms.
+- Every save checks that each floor keeps its pattern. Its quarter turns may only be reversed by a new step that's a mirror and has the mirrored tile, or is a restore and has that step's tile.
+- Every restore checks that its step has the floor's pattern, whichever way its quarter turns go. The proof that a floor keeps its pattern relies on this check.
 - Every tile that's loaded is checked to have 36 squares whose copies fit together.
 
 ## What's only tested

@@ -133,6 +133,15 @@ pub State is saved_state.Stored {
     )
     proved require keeps_family
 
+    has_right_turns = after.rooms.all_changes(before.rooms, (number, old_room, new_room) => {
+      (some(was), some(room)) = (old_room, new_room) else return true
+      room.tile.pattern == was.tile.pattern or before.is_mirror_or_restore(number, was, room)
+    })
+
+    keeps_turns =
+      tx.keeps_rule("only a mirror or a restore reverses quarter turns", has_right_turns)
+    proved require keeps_turns
+
     if not tx.skips_proof {
       proved require if before.is_whole() { after.is_whole() }
       proved require if before.is_in_order() { after.is_in_order() }

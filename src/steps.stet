@@ -99,6 +99,15 @@ spec fn takes_one_step(before: State, after: State) -> Bool {
   }
 }
 
+// Whether a floor's next step is a mirror or a restore, and has just the tile that its deed gives.
+fn State.is_mirror_or_restore(self, number: RoomNumber, was: Room, room: Room) -> Bool {
+  room.step_number == was.step_number + 1 and match room.deed {
+    :mirrored(_) => room.tile == was.tile.mirrored()
+    :restored(_, step_number) => @past_steps.get((number, step_number))?.tile == room.tile
+    :began | :pushed(_, _) => false
+  }
+}
+
 // ## Making and reading steps
 
 fn State.add_step(edit self, number: RoomNumber, step: Step) {
