@@ -7,9 +7,30 @@ A shared tiling in which reshaping one lizard reshapes them all, and well-formed
 
 The floors are saved in the `--data` folder. To play, run `nc 127.0.0.1 7000` and give a name.
 
-**The server is for trusted company.** Names have no passwords, anyone may reshape any floor, and a visitor's share isn't limited, so one script could pave every room for good.
+**The server is for trusted company.** Names have no passwords, anyone may reshape any floor, and a visitor's share isn't limited, so one script could pave every room for good. One visitor can also push a floor's unfinished work out of its history in a second, by making 1,000 steps. Only step 0 and the steps that woke a lizard are safe from that, and the rest can only come back from a backup.
 
 Past steps are kept in files and read only when they're needed, and the store holds up to 350 MB of the disk in reserve. A data folder from before floors had histories opens as it is, but the older server can't open it afterwards, so copy it first. The same goes for one from before mirrors, once a floor has been mirrored.
+
+## Backups
+Copy the whole data folder, and only while the server is stopped. For `--data data`:
+
+1. Stop the server with Ctrl-C or `kill`, and wait until it has exited.
+2. Copy the folder to a name that doesn't exist yet, and check the copy:
+
+       cp -a data backup-1 && diff -r data backup-1 && echo complete
+
+3. Start the server again. Keep the backup only if step 2 said `complete`, and best on another disk.
+
+To go back to a backup, as when the server won't start on a damaged history:
+
+1. Stop the server, if it's running, and wait until it has exited.
+2. Move the data folder to a name that doesn't exist yet, and put a copy of the backup in its place. Don't copy over the old folder, or mix the files of the two.
+
+       mv data set-aside-1 && cp -a backup-1 data && diff -r backup-1 data && echo complete
+
+3. If that said `complete`, start the server as usual. Every floor is as it was when the backup was made, and the steps and rooms since then are gone.
+
+**An incomplete copy may open without its newest steps,** and without the rooms that their lizards paved. Players aren't told, so a server that starts is no sign that a copy is whole. That can happen to a copy that was cut short, or was made while the server was running.
 
 ## Playing
 Rooms 1, 2 and 3 start out paved with a 6 by 6 square, which is repeated by sliding, half turns and quarter turns. When anyone pushes out a square, every copy gains it and gives up the matching one. A push that would split the tile or enclose a hole is refused, with a picture of the squares at fault.

@@ -104,6 +104,32 @@ fn browse(port: net.Port) -> Text {
   ask(net.connect("127.0.0.1", port), lines, "Goodbye.\n")
 }
 
+fn stop_cleanly(server: exec.Child) {
+  if exec.stop(server, :term, 10s) is not :exited(0) { panic("the server didn't stop cleanly") }
+}
+
+fn shell(line: Str) {
+  if exec.run(exec.any_program("sh", ["-c", line])).output_if_ok() is none {
+    panic("a command failed")
+  }
+}
+
+// Follows README.md's steps, and loses the history's files in between. The server has stopped, and
+// `past` is what it last showed.
+fn go_back_to_backup(port: net.Port, past: Str) {
+  shell("cp -a data backup-1 && diff -r data backup-1")
+  later = start_server(port)
+  _ = ask(net.connect("127.0.0.1", port), "late\nrestore 0\nquit", "Goodbye.\n")
+  if browse(port) == past { panic("nothing changed after the backup") }
+  _ = exec.stop(later, :kill, 10s)
+  shell("rm -r data/store")
+
+  shell("mv data set-aside-1 && cp -a backup-1 data && diff -r backup-1 data")
+  restored = start_server(port)
+  if browse(port) != past { panic("the backup isn't as the floors were") }
+  stop_cleanly(restored)
+}
+
 fn main() {
   port = settings.port("PORT") else panic("PORT isn't set")
   first = start_server(port)
@@ -131,5 +157,6 @@ fn main() {
 
   third = start_server(port)
   if browse(port) != past { panic("the history changed in a crash") }
-  if exec.stop(third, :term, 10s) is not :exited(0) { panic("the server didn't stop cleanly") }
+  stop_cleanly(third)
+  go_back_to_backup(port, past)
 }
