@@ -47,5 +47,6 @@ None.
 - Steps that are saved together are drawn once. A picture, a history or a refusal may show a step just before its news arrives.
 - A name is 1 to 20 ASCII letters or digits, put in lower case. It has no password, and is held only while its player is connected. It's saved with each of their steps. Speech and settings aren't saved.
 - A typo doesn't end the connection. Speech with a control character is treated as one.
-- Up to 1,000 players may connect. A line of over 1,024 bytes ends the connection, as does taking two minutes to give a name or finish a line. A name that's refused earns no more time. A named player may stay silent for ever.
+- Up to 1,000 players may connect, if the limit on open files allows. A line of over 1,024 bytes ends the connection, as does taking two minutes to give a name or finish a line. A name that's refused earns no more time. A named player may stay silent for ever.
+- In a full hall, a visitor at the name prompt may get five seconds, and not two minutes. If they haven't sent a line by then, the next to connect takes their place, and they're told that the halls are crowded. When several are waiting there, it can happen sooner.
 - After a burst of 100 commands, a player is slowed to ten a second. One who is 16 KB behind on news misses the rest, and is told so. That can happen to anyone when a full hall acts at once. If their connection is backed up and accepts nothing for a minute, it's ended.

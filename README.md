@@ -7,6 +7,8 @@ A shared tiling in which reshaping one lizard reshapes them all, and well-formed
 
 The floors are saved in the `--data` folder. To play, run `nc 127.0.0.1 7000` and give a name.
 
+Up to 1,000 players may connect, if the hard limit on open files (`ulimit -Hn`) is at least 1,420. With a limit of 1,024 there's room for only 704. When the limit is too low, the server's log says how many fit, and suggests 2,136, which leaves some to spare.
+
 **The server is for trusted company.** Names have no passwords, anyone may reshape any floor, and a visitor's share isn't limited, so one script could pave every room for good. One visitor can also push a floor's unfinished work out of its history in a second, by making 1,000 steps. Only step 0 and the steps that woke a lizard are safe from that, and the rest can only come back from a backup.
 
 Past steps are kept in files and read only when they're needed, and the store holds up to 350 MB of the disk in reserve. A data folder from before floors had histories opens as it is, but the older server can't open it afterwards, so copy it first. The same goes for one from before mirrors, once a floor has been mirrored.
