@@ -199,11 +199,7 @@ pub proof fn push_is_beside(tile: Tile, square: Square) {
     any own in tile.squares { square.touches(own) }
   }
 
-  if not any own in tile.squares { square.touches(own) } {
-    prove is_isolated([square], swapped)
-    prove swapped[slot] == square
-    prove swapped[if slot == 0 { 1 } else { 0 }] != square
-  }
+  if not any own in tile.squares { square.touches(own) } { prove is_isolated([square], swapped) }
 }
 
 // **Matching.** The square that a push takes is the one that the neighboring copy had there.
