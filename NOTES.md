@@ -32,7 +32,7 @@ None.
 - A square is thick if it's in a solid two by two. The body is the largest piece of thick squares. A limb with toes counts once, and a neck with no free end doesn't count.
 - Two lizards are the same if one can be slid or turned onto the other, whatever their rooms or patterns. A mirror image is a new lizard.
 - A lizard takes the empty room with the lowest number, at once. The floor that it left keeps its shape.
-- A variant is made by up to three random pushes, and is drawn too quickly to notice. One limb short means a body of at least 12 squares and exactly four limbs. A variant never wakes without a player's push, even if it's born well-formed.
+- A variant is made by up to three random pushes, too quickly for players to notice. One limb short means a body of at least 12 squares and exactly four limbs. A variant never wakes without a player's push, even if it's born well-formed.
 - There are 100,000 rooms. Once they're all paved, pushes still work, but lizards sleep on.
 - A square keeps its label when the view moves to follow a creeping tile. Columns run a to z, then A to Z, and rows 1 to 99, and then they repeat. A capital stands for the small letter unless its own column is in view.
 - Each floor numbers its own steps. Step 0 is the floor as it was paved, or as it stood when floors got histories. Each accepted push, restore or mirror is the next step, and a refusal is none.

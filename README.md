@@ -21,12 +21,12 @@ Copy the whole data folder, and only while the server is stopped. For `--data da
 
        cp -a data backup-1 && diff -r data backup-1 && echo complete
 
-3. Start the server again. Keep the backup only if step 2 said `complete`, and best on another disk.
+3. Start the server again. Trust the backup only if step 2 said `complete`. It's safest on another disk.
 
 To go back to a backup, as when the server won't start on a damaged history:
 
 1. Stop the server, if it's running, and wait until it has exited.
-2. Move the data folder to a name that doesn't exist yet, and put a copy of the backup in its place. Don't copy over the old folder, or mix the files of the two.
+2. Move the data folder to a name that doesn't exist yet, and put a copy of the backup in its place. Don't copy over the old folder, or mix the files of the two. If the data folder is gone, leave out the `mv`.
 
        mv data set-aside-1 && cp -a backup-1 data && diff -r backup-1 data && echo complete
 
@@ -90,7 +90,7 @@ To wake your first, push each of `q8 r8 s8 q10 r10 s10 p6 p5 o5` in turn in a ne
 
 **Restores and mirrors**
 - Any kept step can be restored, unless the floor has both its squares and its way of turning already. The floor gets that step's squares and copies, and rests exactly if it did then.
-- After a restore of a kept step, even one that's refused, every push takes the square that it would have taken at that step.
+- After a restore of a kept step, even one that's refused because the floor has that shape already, every push takes the square that it would have taken at that step.
 - A mirror is refused exactly when it would leave the same squares. Otherwise the tile and every copy are turned over, left for right, and the floor rests exactly if it did before.
 - A second mirror straight after the first isn't refused, and gives back the same tile and copies.
 - Neither a restore nor a mirror wakes a lizard, or changes another room.
