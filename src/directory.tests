@@ -1,4 +1,4 @@
-import ./state { with_parents }
+import ./floors { with_parents }
 
 test "the tree shows every family, and where the visitor is" {
   expect all_families(with_parents([1, 4, 1, 3]), 5) == """

@@ -1,15 +1,9 @@
 import random
 import ./anatomy
+import ./floors { halls, play, with_parents }
 import ./grid
 import ./sketch { after_pushes, is_same_shape, named, pushes_to_lizard }
-import ./state { halls, with_parents }
 import ./tile { Tile }
-
-fn play(edit state: State, room: RoomNumber, player: Str, labels: Str) {
-  for typed in labels.words() {
-    _ = state.push(room, player, named(state.room(room).tile, typed), 1)
-  }
-}
 
 // The step number on each line of a listing, including a last line that leads to older ones.
 fn numbers(listing: Str) -> List<Int> {
@@ -18,7 +12,7 @@ fn numbers(listing: Str) -> List<Int> {
 
 test "a waking is listed in its floor's history, and the new room's begins afresh" {
   var state = halls()
-  play(edit state, 1, "ann", pushes_to_lizard(:slide))
+  _ = play(edit state, 1, "ann", pushes_to_lizard(:slide))
   expect list(state, 1, 99)
     .starts_with("Step 9: ann pushed out o5, giving up o11, and woke the lizard of room 4.\n")
   expect list(state, each(2, 4), 99) == "Step 0: the floor's history begins."
@@ -26,8 +20,8 @@ test "a waking is listed in its floor's history, and the new room's begins afres
 
 test "steps are listed twenty at a time, from any step back" {
   var state = halls()
-  play(edit state, 1, "ann", "q9 k9 ".repeat(11))
-  play(edit state, 2, "bob", "q8")
+  _ = play(edit state, 1, "ann", "q9 k9 ".repeat(11))
+  _ = play(edit state, 2, "bob", "q8")
   from = each(0, 1, 19, 20, 21, 22, 23, Int.max_value())
   (listing, top) = (list(state, 1, from), min(from, 22))
   expect numbers(listing) == List.filled_by(min(top + 1, 21), back => top - back)
@@ -36,14 +30,14 @@ test "steps are listed twenty at a time, from any step back" {
 
 test "a floor forgets all but its newest 1,000 steps, its first and those that woke a lizard" {
   var state = halls()
-  play(edit state, 2, "bob", "q8 p11")
-  play(edit state, 1, "ann", pushes_to_lizard(:slide))
-  play(edit state, 1, "ann", "o11 {"o5 o11 ".repeat(495)}")
+  _ = play(edit state, 2, "bob", "q8 p11")
+  _ = play(edit state, 1, "ann", pushes_to_lizard(:slide))
+  _ = play(edit state, 1, "ann", "o11 {"o5 o11 ".repeat(495)}")
   expect numbers(list(state, 1, 3)) == [3, 2, 1, 0]
-  play(edit state, 1, "ann", "o5")
+  _ = play(edit state, 1, "ann", "o5")
   expect numbers(list(state, 1, 3)) == [3, 2, 0]
 
-  play(edit state, 1, "ann", "o11 o5 ".repeat(10))
+  _ = play(edit state, 1, "ann", "o11 o5 ".repeat(10))
   expect numbers(list(state, 1, 9_999))[0] == 1_021
   expect numbers(list(state, 1, 23)) == [23, 22, 9, 0]
   expect list(state, 1, 41).ends_with("\nOlder: history 9")
@@ -131,7 +125,7 @@ test "a long history of random pushes, restores and mirrors agrees with a plain 
   var state = halls(), rng = random.new(each(1, 2, 3))
   paved = Snapshot { tile: Tile(:slide), is_resting: false, words: "the floor's history begins" }
   var model = Model { steps: [paved] }
-  play(edit state, 1, "ann", pushes_to_lizard(:slide))
+  _ = play(edit state, 1, "ann", pushes_to_lizard(:slide))
   for typed in pushes_to_lizard(:slide).words() { expect model.push("ann", typed) }
 
   // Those from l5 on are for when the lizard faces the other way.
@@ -146,34 +140,13 @@ test "a long history of random pushes, restores and mirrors agrees with a plain 
     near = [9, model.steps.size, model.steps.size - 1_000, rng.below(model.steps.size)]
     number = max(near[rng.below(4)] + rng.below(5) - 2, 0)
     if rng.below(4) == 0 {
-      is_accepted = {
-        state.restore(1, player, number)
-        true
-      } catch _ {
-        false
-      }
-
-      expect is_accepted == model.restore(player, number)
+      expect (state.restore(1, player, number) succeeds) == model.restore(player, number)
       expect show(state, 1, number, :plain) == model.show(number)
     } else if rng.below(10) == 0 {
-      is_accepted = {
-        state.mirror(1, player)
-        true
-      } catch _ {
-        false
-      }
-
-      expect is_accepted == model.mirror(player)
+      expect (state.mirror(1, player) succeeds) == model.mirror(player)
     } else {
       typed = toes[rng.below(toes.size)]
-      is_accepted = {
-        play(edit state, 1, player, typed)
-        true
-      } catch _ {
-        false
-      }
-
-      expect is_accepted == model.push(player, typed)
+      expect (play(edit state, 1, player, typed) succeeds) == model.push(player, typed)
     }
 
     expect state.room(1).tile == model.now().tile

@@ -1,6 +1,5 @@
 import ./pattern { Pattern }
-import ./sketch { after_pushes, is_same_shape, marked, pushes_to_lizard, wandered }
-import ./tile { is_sound }
+import ./sketch { after_pushes, is_same_shape, is_sound, marked, pushes_to_lizard, wandered }
 
 fn outline_after(labels: Str) -> Text { outline(after_pushes(:slide, labels).squares) }
 

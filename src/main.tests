@@ -1,8 +1,8 @@
 // These tests run the real main on a simulated network, disk and clock.
 import tasks
 import server/scenarios { checkpoint, power_loss, send_sigterm, set_disk_fault, start, write_bytes }
+import ./reading { listed_steps, picture_in, square_with, tile_in }
 import ./sketch { pushes_to_lizard }
-import ./wording { showing }
 
 with scenarios
 
@@ -559,13 +559,6 @@ test "each floor lists its own accepted pushes, with who made them, even after a
   })
 }
 
-// The picture of a floor in a reply, with the line ending after it.
-pub fn picture_in(reply: Str) -> Text {
-  rows = reply.lines().filter(line => line[0] == ' ' or line[0].is_digit())
-  expect rows.size >= 20
-  "{rows.join("\n")}\n"
-}
-
 test "a step is shown as look drew it, in the player's present colors, and nothing changes" {
   with_players("ann bob", () => {
     square = picture_in(send("ann", "look"))
@@ -904,21 +897,6 @@ test "whatever fails, a mirror is one step or none, and is kept if it was confir
   })
 }
 
-// The labels of the tile's squares in a reply's picture.
-fn tile_in(reply: Str) -> Set<Text> { Set.of(showing(picture_in(reply), "## @@")) }
-
-// The labels of the plain square, with some added and others taken.
-fn square_with(added: Str, taken: Str) -> Set<Text> {
-  var labels = Set<Text>()
-  for column in "k l m n o p".words() {
-    for row in 7..=12 { labels.add("{column}{row}") }
-  }
-
-  for label in added.words() { labels.add(label) }
-  for label in taken.words() { labels.swap_remove(label) }
-  labels
-}
-
 // ## A floor's whole story
 
 const unformed = "\nBody: 22 squares (needs 12). Limbs @@: 4 (needs 5).\n"
@@ -929,10 +907,6 @@ const first_step = "Step 0: the floor's history begins.\n"
 pub fn ask(player: Str, line: Str) -> Text {
   _ = receive(player)
   send(player, line)
-}
-
-fn listed_steps(listing: Str) -> List<Int> {
-  listing.lines().filter_map(line => line.strip_prefix("Step ")?.cut(':').0.to_int())
 }
 
 // These are the cases that the owner gave for histories, for mirrors, and for restores and

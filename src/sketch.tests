@@ -1,4 +1,5 @@
-// Lets tests make the shapes that they use.
+// Lets tests make the shapes that they use, and judge shapes without the program's help.
+import graph
 import random
 import ./grid { Square }
 import ./pattern { Pattern }
@@ -59,4 +60,24 @@ pub fn is_same_shape(shape: [Square], other: [Square]) -> Bool {
   }
 
   false
+}
+
+// Judges a shape by other means. One piece has no holes if its squares, less the sides that they
+// share, plus the corners that four of them share, come to one. That's Euler's formula.
+pub fn is_sound(shape: Set<Square>) -> Bool {
+  reached = graph.reachable([shape.key_at(0)], at => {
+    [(0, 1), (1, 0), (0, -1), (-1, 0)]
+      .map(((x, y)) => Square { x: at.x + x, y: at.y + y })
+      .filter(next => shape.has(next))
+  })
+
+  var euler = shape.size
+  for Square { x, y } in shape {
+    (right, below) = (shape.has(Square { x: x + 1, y }), shape.has(Square { x, y: y + 1 }))
+    euler += Int(right and below and shape.has(Square { x: x + 1, y: y + 1 }))
+      - Int(right)
+      - Int(below)
+  }
+
+  reached.size == shape.size and euler == 1
 }

@@ -1,34 +1,12 @@
 import random
+import ./floors { halls, play }
 import ./pattern { Pattern }
 import ./sketch { after_pushes, is_same_shape, named, pushes_to_lizard }
 import ./wording
 
-pub fn halls() -> State {
-  var state = State()
-  state.pave_halls()
-  state
-}
-
-// The halls, and then a room for each of these parents.
-pub fn with_parents(parents: [Int]) -> State {
-  var state = halls()
-  for index, parent in parents {
-    origin = Origin { parent, outline: "{index}" }
-    state.rooms.insert(index + 4, Room { tile: state.room(parent).tile, origin })
-  }
-
-  state
-}
-
-// Makes the pushes, and returns the rooms that lizards walked to.
-fn State.play(edit self, number: RoomNumber, labels: Str) -> List<RoomNumber> {
-  var colonies = List<RoomNumber>()
-  for label in labels.words() {
-    push = @push(number, "ann", named(@room(number).tile, label), 1)
-    if push.colony is some(colony) { colonies.push(colony) }
-  }
-
-  colonies
+// This is for floors.tests, since only this module may edit the table.
+pub fn insert_room(edit state: State, number: RoomNumber, room: Room) {
+  state.rooms.insert(number, room)
 }
 
 // What a player reads below the picture of a floor.
@@ -41,8 +19,8 @@ test "the push that completes a lizard sends one to an empty room, and leaves th
   hall = each(1..=3)
   pattern = state.room(hall).tile.pattern
   (most, last) = pushes_to_lizard(pattern).cut_last(' ')
-  expect state.play(hall, most) == []
-  expect state.play(hall, last else "") == [4]
+  expect play(edit state, hall, "ann", most) == []
+  expect play(edit state, hall, "ann", last else "") == [4]
   expect state.rooms.size() == 4
   expect state.room(hall).tile == after_pushes(pattern, pushes_to_lizard(pattern))
   expect state.room(4).origin?.parent == hall
@@ -51,18 +29,18 @@ test "the push that completes a lizard sends one to an empty room, and leaves th
 
 test "a floor rests until its lizard is unmade, and then only a new shape wakes" {
   var state = halls()
-  expect state.play(1, pushes_to_lizard(:slide)) == [4]
-  expect state.play(1, "q5 k11") == []
+  expect play(edit state, 1, "ann", pushes_to_lizard(:slide)) == [4]
+  expect play(edit state, 1, "ann", "q5 k11") == []
   expect state.readiness(state.room(1)) == :resting
-  expect state.play(1, "o11 o5") == []
+  expect play(edit state, 1, "ann", "o11 o5") == []
   expect state.readiness(state.room(1)) == :twin_of(4)
-  expect state.play(1, "q5") == [5]
+  expect play(edit state, 1, "ann", "q5") == [5]
 }
 
 test "a variant that's pushed back into its parent's shape doesn't wake" {
   var state = halls()
   hall = each(1..=3)
-  expect state.play(hall, pushes_to_lizard(state.room(hall).tile.pattern)) == [4]
+  expect play(edit state, hall, "ann", pushes_to_lizard(state.room(hall).tile.pattern)) == [4]
   parent = state.room(hall).tile
   for _ in 0..3 {
     for square in parent.squares {
@@ -78,7 +56,7 @@ test "a variant that's pushed back into its parent's shape doesn't wake" {
 // A few toes go in and out at random, so that the same shapes come round again and again.
 test "lizards wake just when a plain list of the shapes that have woken says so" (seed: u64) {
   var state = halls(), rng = random.new(seed)
-  expect state.play(1, pushes_to_lizard(:slide)) == [4]
+  expect play(edit state, 1, "ann", pushes_to_lizard(:slide)) == [4]
   var woken: List<List<Square>> = [state.room(1).tile.squares], is_resting = true
   toes = ["o5", "o11", "q5", "k11", "s8", "m8", "n5", "n11"]
   for _ in 0..100 {
@@ -102,8 +80,8 @@ test "lizards wake just when a plain list of the shapes that have woken says so"
 test "the last empty room is taken, and after that a push works but wakes nothing" {
   var state = halls()
   for number in 4..max_rooms { state.rooms.insert(number, Room { tile: Tile(:slide) }) }
-  expect state.play(1, pushes_to_lizard(:slide)) == [100_000]
-  expect state.play(2, pushes_to_lizard(:half_turn)) == []
+  expect play(edit state, 1, "ann", pushes_to_lizard(:slide)) == [100_000]
+  expect play(edit state, 2, "ann", pushes_to_lizard(:half_turn)) == []
   expect state.readiness(state.room(2)) == :no_empty_room
   expect state.caption(2) == "This lizard sleeps on, because there's no empty room left."
 }
@@ -116,9 +94,9 @@ test "a variant that's born well-formed stirs, and wakes at a push that keeps it
     == "This lizard is stirring. A push that keeps it well-formed may wake it."
 
   var spoiled = copy state
-  expect spoiled.play(4, "o11") == []
+  expect play(edit spoiled, 4, "ann", "o11") == []
   expect spoiled.caption(4) == "Body: 22 squares (needs 12). Limbs @@: 4 (needs 5)."
-  expect state.play(4, "q5") == [5]
+  expect play(edit state, 4, "ann", "q5") == [5]
   expect state.room(5).origin?.parent == 4
 }
 
@@ -158,7 +136,7 @@ test "the store refuses a change that just reverses a floor's quarter turns" {
 
 test "a restore brings back a step's squares and its rest, and never wakes a lizard" {
   var state = halls()
-  expect state.play(1, "{pushes_to_lizard(:slide)} t8 n8 o11 o5") == [4]
+  expect play(edit state, 1, "ann", "{pushes_to_lizard(:slide)} t8 n8 o11 o5") == [4]
   colony = state.room(4)
 
   // Step 10 is a new lizard on a resting floor. Steps 9 and 13 have the same squares.
@@ -183,7 +161,7 @@ test "a variant that's restored to its well-formed birth stirs again, but doesn'
   var state = halls()
   tile = after_pushes(:slide, pushes_to_lizard(:slide))
   state.rooms.insert(4, Room { ..child_of(1, :slide), tile })
-  expect state.play(4, "o11") == []
+  expect play(edit state, 4, "ann", "o11") == []
   state.restore(4, "bob", 0)
   expect state.readiness(state.room(4)) == :ready and state.rooms.size() == 4
 }
@@ -193,7 +171,7 @@ test "a variant that's restored to its well-formed birth stirs again, but doesn'
 test "a mirror keeps a floor's rest, and a second one puts the floor back" {
   var state = halls()
   hall = each(1..=3)
-  expect state.play(hall, pushes_to_lizard(state.room(hall).tile.pattern)) == [4]
+  expect play(edit state, hall, "ann", pushes_to_lizard(state.room(hall).tile.pattern)) == [4]
   (before, colony) = (state.room(hall), state.room(4))
   state.mirror(hall, "bob")
   expect state.room(hall).tile == before.tile.mirrored()
@@ -207,30 +185,30 @@ test "a mirror keeps a floor's rest, and a second one puts the floor back" {
 
 test "a mirror image that's a new lizard stirs, but waits for a push" {
   var state = halls()
-  expect state.play(1, "{pushes_to_lizard(:slide)} o11 o5") == [4]
+  expect play(edit state, 1, "ann", "{pushes_to_lizard(:slide)} o11 o5") == [4]
   expect state.readiness(state.room(1)) == :twin_of(4)
   state.mirror(1, "bob")
   expect state.readiness(state.room(1)) == :ready and state.rooms.size() == 4
-  expect state.play(1, "j5") == [5]
+  expect play(edit state, 1, "ann", "j5") == [5]
 }
 
 test "a tile that's its own mirror image isn't mirrored, but one that would move is" {
   var state = halls()
   expect state.mirror(each(1..=3), "bob") fails SameShape {}
-  expect state.play(1, "m6 n6") == []
+  expect play(edit state, 1, "ann", "m6 n6") == []
   expect state.mirror(1, "bob") fails SameShape {}
   expect state.room(1).step_number == 2
 
   // This is a plain square again, one column to the right.
   state.restore(1, "bob", 0)
-  expect state.play(1, "q7 q8 q9 q10 q11 q12") == []
+  expect play(edit state, 1, "ann", "q7 q8 q9 q10 q11 q12") == []
   state.mirror(1, "bob")
   expect state.room(1).tile == after_pushes(:slide, "j7 j8 j9 j10 j11 j12")
 }
 
 test "a restore across a mirror brings back the way that the quarter turns went" {
   var state = halls()
-  expect state.play(3, "q8") == []
+  expect play(edit state, 3, "ann", "q8") == []
   state.mirror(3, "bob")
   state.restore(3, "bob", 1)
   expect state.room(3).tile == after_pushes(:quarter_turn, "q8")
@@ -238,25 +216,22 @@ test "a restore across a mirror brings back the way that the quarter turns went"
   expect state.room(3).tile == after_pushes(:reversed_quarter_turn, "j8")
 }
 
-test "a restore brings back the way that the quarter turns went, even to the same squares" {
+// Room 3 has the plain square at steps 0 and 3, and a toe at 1 and 2. It's reversed from step 2.
+fn mirrored_hall() -> State {
   var state = halls()
-  expect state.play(3, "q8") == []
+  expect play(edit state, 3, "ann", "q8") == []
   state.mirror(3, "bob")
-  expect state.play(3, "o12") == []
+  expect play(edit state, 3, "ann", "o12") == []
+  state
+}
+
+test "a restore brings back the way that the quarter turns went, even to the same squares" {
+  var state = mirrored_hall()
   expect state.room(3).tile == Tile(:reversed_quarter_turn)
   expect state.restore(3, "bob", 3) fails SameShape {}
   state.restore(3, "bob", 0)
   expect state.room(3).tile == Tile(:quarter_turn)
   expect state.restore(3, "bob", 0) fails SameShape {}
-}
-
-// Room 3 has the plain square at steps 0 and 3, and a toe at 1 and 2. It's reversed from step 2.
-fn mirrored_hall() -> State {
-  var state = halls()
-  expect state.play(3, "q8") == []
-  state.mirror(3, "bob")
-  expect state.play(3, "o12") == []
-  state
 }
 
 test "the store lets a pattern change only in a new step that's a true mirror or restore" {

@@ -1,5 +1,4 @@
-import graph
-import ./sketch { after_pushes, named, pushes_to_lizard, wandered }
+import ./sketch { after_pushes, is_sound, named, pushes_to_lizard, wandered }
 import ./view
 
 // Lays copies on the floor as a tiler would, without slots or blocks: turn the tile about a point
@@ -94,26 +93,6 @@ test "closing a ring would enclose a hole, and cut off the squares that match it
 test "a square that the tile already has is refused" {
   tile = after_pushes(:slide, "q9")
   expect tile.pushed(named(tile, each("q9", "m10"))) fails :already_in_tile
-}
-
-// Judges a shape by other means. One piece has no holes if its squares, less the sides that they
-// share, plus the corners that four of them share, come to one. That's Euler's formula.
-pub fn is_sound(shape: Set<Square>) -> Bool {
-  reached = graph.reachable([shape.key_at(0)], at => {
-    [(0, 1), (1, 0), (0, -1), (-1, 0)]
-      .map(((x, y)) => Square { x: at.x + x, y: at.y + y })
-      .filter(next => shape.has(next))
-  })
-
-  var euler = shape.size
-  for Square { x, y } in shape {
-    (right, below) = (shape.has(Square { x: x + 1, y }), shape.has(Square { x, y: y + 1 }))
-    euler += Int(right and below and shape.has(Square { x: x + 1, y: y + 1 }))
-      - Int(right)
-      - Int(below)
-  }
-
-  reached.size == shape.size and euler == 1
 }
 
 test "a push is accepted just when it leaves a sound shape, and can be pushed back" (

@@ -4,7 +4,8 @@ import server/saved_state
 import server/scenarios { power_loss, start }
 import server/store
 import ./lizard
-import ./main { ask, join, picture_in }
+import ./main { ask, join }
+import ./reading { picture_in }
 import ./sketch { after_pushes, pushes_to_lizard }
 import ./state { RoomNumber }
 import ./tile { Tile }

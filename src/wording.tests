@@ -1,22 +1,9 @@
 // These tests read pictures as a player does, by the letters and numbers on their edges.
+import ./floors { halls }
 import ./pattern { Pattern }
+import ./reading { showing }
 import ./sketch { after_pushes, named, wandered }
 import ./tile { Tile }
-
-// The labels of the squares that have one of these marks, in reading order.
-pub fn showing(drawn: Str, marks: Str) -> List<Text> {
-  lines = drawn.lines()
-  var found = List<Text>()
-  for line in lines[1..lines.size - 1] {
-    for at in 3..lines[0].size by 2 {
-      if marks.words().has(line[at..at + 2]) {
-        found.push("{lines[0][at..at + 1]}{line[..2].trim()}")
-      }
-    }
-  }
-
-  found
-}
 
 fn tile_shown(tile: Tile) -> Set<Text> { Set.of(showing(picture.floor(tile, :plain), "## @@")) }
 
@@ -78,8 +65,7 @@ test "the marks on a floor are on the tile and its limbs" (
 }
 
 test "a tile that has crept past where the labels repeat is pushed by the labels that are shown" {
-  var state = State()
-  state.pave_halls()
+  var state = halls()
   for step in 1..=13 {
     for y in 0..6 { _ = state.push(1, "ann", Square { x: -step, y }, 1) }
   }
