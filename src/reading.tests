@@ -1,4 +1,11 @@
-// Lets tests read pictures and listings as a player does.
+// Lets tests read pictures, listings and news as a player does.
+
+pub const unformed = "\nBody: 22 squares (needs 12). Limbs @@: 4 (needs 5).\n"
+
+pub const resting =
+  "\nThis floor's lizard has left. To wake another, unmake it and form a new one.\n"
+
+pub const first_step = "Step 0: the floor's history begins.\n"
 
 // The labels of the squares that have one of these marks, in reading order.
 pub fn showing(drawn: Str, marks: Str) -> List<Text> {
@@ -39,4 +46,17 @@ pub fn square_with(added: Str, taken: Str) -> Set<Text> {
 
 pub fn listed_steps(listing: Str) -> List<Int> {
   listing.lines().filter_map(line => line.strip_prefix("Step ")?.cut(':').0.to_int())
+}
+
+// The steps that a player heard of, oldest first, as in "ann restored step 0".
+pub fn deeds_heard(player: Str, heard: Str) -> List<Text> {
+  heard.lines().filter_map(line => deed_in(line.replace("You ", "{player} ").trim_prefix("* ")))
+}
+
+pub fn deed_in(line: Str) -> Text? {
+  if not [" pushed out ", " restored step ", " mirrored "].any(verb => line.contains(verb)) {
+    return none
+  }
+
+  line.cut(',').0.trim_suffix(".")
 }

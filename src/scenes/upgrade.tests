@@ -3,12 +3,13 @@ import server/rules
 import server/saved_state
 import server/scenarios { power_loss, start }
 import server/store
-import ./lizard
-import ./main { ask, join }
-import ./reading { picture_in }
-import ./sketch { after_pushes, pushes_to_lizard }
-import ./state { RoomNumber }
-import ./tile { Tile }
+import ../lizard
+import ../main
+import ../reading { picture_in }
+import ../sketch { after_pushes, pushes_to_lizard }
+import ../state { RoomNumber }
+import ../tile { Tile }
+import ./client { ask, join }
 
 with scenarios
 
