@@ -1,15 +1,36 @@
-// A floor's whole story.
+// The cases that the owner gave, which follow one another on a single server. Each test skips to
+// where its cases begin, by making the earlier steps without looking at what they show.
 import server/scenarios
 import ../reading { first_step, listed_steps, picture_in, resting, square_with, tile_in, unformed }
+import ../sketch { pushes_to_lizard }
 import ./client {
   ask, join, kill_and_rejoin, nearly_form_lizard, push_each, receive, send, with_players,
 }
 
 with scenarios
 
-// These are the cases that the owner gave for histories, for mirrors, and for restores and
-// variants.
-test "a lizard is woken, spoiled, restored, still seen a thousand steps later, and mirrored" {
+// Makes a step with each line.
+fn make_steps(player: Str, lines: [Str]) {
+  for line in lines { expect ask(player, line).starts_with("You ") }
+}
+
+// Bob's connection ended with the server that was killed.
+fn bring_bob_back() {
+  scenarios.close("bob")
+  join("bob")
+}
+
+// ## Histories
+
+fn make_a_thousand_steps() {
+  for _ in 0..500 {
+    for step in [0, 9] {
+      expect send("ann", "restore {step}").starts_with("You restored")
+    }
+  }
+}
+
+test "a lizard is woken, spoiled, restored, and still seen a thousand steps later" {
   set_time_limit(120s)
   with_players("ann bob", () => {
     square = picture_in(ask("ann", "look"))
@@ -73,13 +94,7 @@ test "a lizard is woken, spoiled, restored, still seen a thousand steps later, a
     expect ask("ann", "lizard 3") == "Room 3 is a founding hall, so no lizard paved it.\n"
     expect ask("ann", "lizard 6") == "Room 6 is still empty. Try: rooms\n"
 
-    // A thousand steps go by.
-    for _ in 0..500 {
-      for step in [0, 9] {
-        expect send("ann", "restore {step}").starts_with("You restored")
-      }
-    }
-
+    make_a_thousand_steps()
     newest = ask("ann", "history")
     expect listed_steps(newest) == List.filled_by(20, back => 1_016 - back)
     expect newest.ends_with("\nOlder: history 996\n")
@@ -93,129 +108,155 @@ test "a lizard is woken, spoiled, restored, still seen a thousand steps later, a
     expect ask("ann", "restore 17").starts_with("You restored step 17.\n")
     expect ask("ann", "show 17") == "Step 17 is forgotten. Try: history\n"
     expect ask("ann", "show 1017") == "Room 1 at step 1017.\n{square}"
-
-    scenarios.close("bob")
-    join("bob")
-    play_mirror_cases()
-
-    scenarios.close("bob")
-    join("bob")
-    play_reversal_cases()
   })
 }
 
-// Ann and bob are in room 1, which is the plain square at step 1017, and five rooms are paved.
-fn play_mirror_cases() {
-  expect ask("ann", "mirror") == "Refused: the floor has that shape already.\n"
-  expect ask("ann", "history").starts_with("Step 1017: ")
-  for line in ["mirror 2", "mirror left"] {
-    expect ask("ann", line) == "I didn't follow that. Try: help\n"
-  }
+// ## Mirrors
 
-  // A toe changes sides.
-  _ = ask("ann", "push q8")
-  _ = receive("bob")
-  (reply, floor) = (ask("ann", "mirror"), ask("ann", "look"))
-  expect reply == "You mirrored the tile.\n{floor}" and tile_in(floor) == square_with("j8", "p8")
-  expect receive("bob") == "* ann mirrored the tile.\n{floor}"
-  expect ask("ann", "history").starts_with("Step 1019: ann mirrored the tile.\n")
-  expect tile_in(ask("ann", "show 1018")) == square_with("q8", "k8")
-  expect ask("ann", "push i8").starts_with("You pushed out i8, and every copy gave up its o8.\n")
-
-  // A resting lizard is mirrored, and then mirrored back.
-  first_lizard = ask("bob", "lizard 4")
-  _ = ask("bob", "restore 9")
-  image = ask("bob", "mirror")
-  expect listed_steps(ask("bob", "history"))[0] == 1_022 and image.ends_with(resting)
-  expect tile_in(image)
-    == square_with("h8 i8 j8 h10 i10 j10 k6 k5 l5", "n8 o8 p8 n10 o10 p10 k12 k11 l11")
-  expect ask("bob", "rooms").ends_with("\n5 rooms are paved.\n")
-  expect ask("bob", "lizard 4") == first_lizard
-  expect picture_in(ask("bob", "mirror")) == picture_in(ask("bob", "show 9"))
-  expect ask("bob", "history").starts_with("Step 1023: bob mirrored the tile.\n")
-
-  // A push after a mirror wakes one as usual. Step 8 is long forgotten, so Ann gets its shape by
-  // undoing step 9's push.
-  expect ask("ann", "restore 8") == "Step 8 is forgotten. Try: history\n"
-  expect tile_in(ask("ann", "push o11"))
-    == square_with("q8 r8 s8 q10 r10 s10 p6 p5", "k8 l8 m8 k10 l10 m10 p12 p11")
-  expect ask("ann", "mirror").ends_with(unformed)
-  expect ask("ann", "push l5").ends_with("Follow it: go 6\n")
-  expect ask("ann", "history")
-    .starts_with("Step 1026: ann pushed out l5, giving up l11, and woke the lizard of room 6.\n")
-
-  // Bob mirrors a floor of half turns.
-  _ = ask("bob", "go 2")
-  _ = receive("ann")
-  _ = ask("bob", "push q8")
-  expect tile_in(ask("bob", "mirror")) == square_with("j8", "k11")
-  expect ask("bob", "history").starts_with("Step 2: bob mirrored the tile.\n")
-  expect receive("ann") == ""
-
-  questions = ["history", "show 1022"]
-  answers = questions.map(question => ask("ann", question))
+// Leaves Ann and Bob in room 1, which is the plain square at step 1017. Five rooms are paved.
+fn skip_to_mirrors() {
+  _ = push_each("ann", pushes_to_lizard(:slide))
+  make_steps("bob", ["push o11", "restore 9"])
+  make_steps("ann", ["push t8", "restore 0", "restore 12", "restore 8", "push q5"])
   kill_and_rejoin("ann")
-  expect questions.map(question => ask("ann", question)) == answers
-  expect tile_in(ask("ann", "restore 1019")) == square_with("j8", "p8")
-  expect ask("ann", "history").starts_with("Step 1027: ann restored step 1019.\n")
+  make_a_thousand_steps()
+  make_steps("ann", ["restore 17"])
+  bring_bob_back()
 }
 
-// Ann and bob are in room 1. Six rooms are paved, and room 3 is at step 0.
-fn play_reversal_cases() {
-  usual = "Room 3, Cobalt Anole: a founding hall, repeated by quarter turns.\n"
-  reversed = "Room 3, Cobalt Anole: a founding hall, repeated by reversed quarter turns.\n"
-  same_shape = "Refused: the floor has that shape already.\n"
+test "a mirror turns over a toe or a lizard, which a push then wakes, and it outlasts a kill" {
+  set_time_limit(120s)
+  with_players("ann bob", () => {
+    skip_to_mirrors()
+    expect ask("ann", "mirror") == "Refused: the floor has that shape already.\n"
+    expect ask("ann", "history").starts_with("Step 1017: ")
+    for line in ["mirror 2", "mirror left"] {
+      expect ask("ann", line) == "I didn't follow that. Try: help\n"
+    }
 
-  // A mirror reverses the turns, and the listings say so.
-  expect ask("ann", "go 3").starts_with(usual)
-  _ = ask("ann", "push q8")
-  expect ask("ann", "mirror").starts_with("You mirrored the tile.\n{reversed}")
-  expect ask("ann", "rooms")
-    .contains("\nRoom 2, Jade Skink: a founding hall, repeated by half turns.\n{reversed}")
-  expect ask("ann", "tree 3") == "3, Cobalt Anole (reversed quarter turns)  <- you are here\n"
+    // A toe changes sides.
+    _ = ask("ann", "push q8")
+    _ = receive("bob")
+    (reply, floor) = (ask("ann", "mirror"), ask("ann", "look"))
+    expect reply == "You mirrored the tile.\n{floor}" and tile_in(floor) == square_with("j8", "p8")
+    expect receive("bob") == "* ann mirrored the tile.\n{floor}"
+    expect ask("ann", "history").starts_with("Step 1019: ann mirrored the tile.\n")
+    expect tile_in(ask("ann", "show 1018")) == square_with("q8", "k8")
+    expect ask("ann", "push i8").starts_with("You pushed out i8, and every copy gave up its o8.\n")
 
-  // A restore turns them back, though the squares are the same.
-  expect push_each("ann", "o12").starts_with("Step 3: ")
-  floor = ask("ann", "look")
-  expect floor.starts_with(reversed) and tile_in(floor) == square_with("", "")
-  for line in ["mirror", "restore 3"] { expect ask("ann", line) == same_shape }
-  expect ask("ann", "restore 0").starts_with("You restored step 0.\n{usual}")
-  expect ask("ann", "history").starts_with("Step 4: ann restored step 0.\n")
-  expect ask("ann", "restore 0") == same_shape
-  expect ask("ann", "push q8").starts_with("You pushed out q8, and every copy gave up its l12.\n")
+    // A resting lizard is mirrored, and then mirrored back.
+    first_lizard = ask("bob", "lizard 4")
+    _ = ask("bob", "restore 9")
+    image = ask("bob", "mirror")
+    expect listed_steps(ask("bob", "history"))[0] == 1_022 and image.ends_with(resting)
+    expect tile_in(image)
+      == square_with("h8 i8 j8 h10 i10 j10 k6 k5 l5", "n8 o8 p8 n10 o10 p10 k12 k11 l11")
+    expect ask("bob", "rooms").ends_with("\n5 rooms are paved.\n")
+    expect ask("bob", "lizard 4") == first_lizard
+    expect picture_in(ask("bob", "mirror")) == picture_in(ask("bob", "show 9"))
+    expect ask("bob", "history").starts_with("Step 1023: bob mirrored the tile.\n")
 
-  // A lizard's room keeps the turns that it woke with.
-  _ = ask("ann", "restore 0")
-  expect ask("ann", "restore 3").starts_with("You restored step 3.\n{reversed}")
-  expect push_each("ann", "q12 q8") == "Step 9: ann pushed out q8, giving up o7."
-  expect push_each("ann", "q10 n6 n5 l6 l5")
-    == "Step 14: ann pushed out l5, giving up o11, and woke the lizard of room 7."
-  _ = ask("ann", "restore 0")
-  listing = ask("ann", "rooms")
-  expect listing.contains(usual)
-  expect listing.contains(
-    "\nRoom 7, Indigo Basilisk: child of room 3, repeated by reversed quarter turns.\n"
-  )
+    // A push after a mirror wakes one as usual. Step 8 is long forgotten, so Ann gets its shape by
+    // undoing step 9's push.
+    expect ask("ann", "restore 8") == "Step 8 is forgotten. Try: history\n"
+    expect tile_in(ask("ann", "push o11"))
+      == square_with("q8 r8 s8 q10 r10 s10 p6 p5", "k8 l8 m8 k10 l10 m10 p12 p11")
+    expect ask("ann", "mirror").ends_with(unformed)
+    expect ask("ann", "push l5").ends_with("Follow it: go 6\n")
+    expect ask("ann", "history")
+      .starts_with("Step 1026: ann pushed out l5, giving up l11, and woke the lizard of room 6.\n")
 
-  // These two lizards' variants lack just one limb, whichever are drawn.
-  _ = ask("bob", "restore 0")
-  expect push_each("bob", "o6 m6 k6 m5 k5 n13 m4 k4 k3 n14 j3 j2")
-    == "Step 1040: bob pushed out j2, giving up p8, and woke the lizard of room 8."
-  _ = ask("bob", "restore 0")
-  expect push_each("bob", "j8 j11 j9 l6 m6 q10 q12 q9 n13 q13 r9 n14 r13 m5 n15 l9")
-    == "Step 1057: bob pushed out l9, giving up r9, and woke the lizard of room 9."
-  for room in [8, 9] {
-    caption =
-      ask("bob", "go {room}").cut_text("\nBody: ").1 else panic("the variant is well-formed")
-    expect caption.cut(' ').0.to_int() is some(body) and body >= 12
-    expect caption.ends_with(" Limbs @@: 4 (needs 5).\n")
-  }
+    // Bob mirrors a floor of half turns.
+    _ = ask("bob", "go 2")
+    _ = receive("ann")
+    _ = ask("bob", "push q8")
+    expect tile_in(ask("bob", "mirror")) == square_with("j8", "k11")
+    expect ask("bob", "history").starts_with("Step 2: bob mirrored the tile.\n")
+    expect receive("ann") == ""
 
-  rooms = ask("ann", "rooms")
+    questions = ["history", "show 1022"]
+    answers = questions.map(question => ask("ann", question))
+    kill_and_rejoin("ann")
+    expect questions.map(question => ask("ann", question)) == answers
+    expect tile_in(ask("ann", "restore 1019")) == square_with("j8", "p8")
+    expect ask("ann", "history").starts_with("Step 1027: ann restored step 1019.\n")
+  })
+}
+
+// ## Reversed turns and variants
+
+// Leaves Ann and Bob in room 1, at step 1027. Six rooms are paved, and room 3 is at step 0.
+fn skip_to_reversals() {
+  skip_to_mirrors()
+  make_steps("ann", ["push q8", "mirror", "push i8"])
+  make_steps("bob", ["restore 9", "mirror", "mirror"])
+  make_steps("ann", ["push o11", "mirror", "push l5"])
+  _ = ask("bob", "go 2")
+  make_steps("bob", ["push q8", "mirror"])
   kill_and_rejoin("ann")
-  expect ask("ann", "rooms") == rooms
-  _ = ask("ann", "go 3")
-  _ = ask("ann", "restore 3")
-  expect ask("ann", "history").starts_with("Step 16: ann restored step 3.\n")
-  expect ask("ann", "push q8").starts_with("You pushed out q8, and every copy gave up its o7.\n")
+  make_steps("ann", ["restore 1019"])
+  bring_bob_back()
+}
+
+test "reversed turns are named, restored and inherited, and variants are one limb short" {
+  set_time_limit(120s)
+  with_players("ann bob", () => {
+    skip_to_reversals()
+    usual = "Room 3, Cobalt Anole: a founding hall, repeated by quarter turns.\n"
+    reversed = "Room 3, Cobalt Anole: a founding hall, repeated by reversed quarter turns.\n"
+    same_shape = "Refused: the floor has that shape already.\n"
+
+    // A mirror reverses the turns, and the listings say so.
+    expect ask("ann", "go 3").starts_with(usual)
+    _ = ask("ann", "push q8")
+    expect ask("ann", "mirror").starts_with("You mirrored the tile.\n{reversed}")
+    expect ask("ann", "rooms")
+      .contains("\nRoom 2, Jade Skink: a founding hall, repeated by half turns.\n{reversed}")
+    expect ask("ann", "tree 3") == "3, Cobalt Anole (reversed quarter turns)  <- you are here\n"
+
+    // A restore turns them back, though the squares are the same.
+    expect push_each("ann", "o12").starts_with("Step 3: ")
+    floor = ask("ann", "look")
+    expect floor.starts_with(reversed) and tile_in(floor) == square_with("", "")
+    for line in ["mirror", "restore 3"] { expect ask("ann", line) == same_shape }
+    expect ask("ann", "restore 0").starts_with("You restored step 0.\n{usual}")
+    expect ask("ann", "history").starts_with("Step 4: ann restored step 0.\n")
+    expect ask("ann", "restore 0") == same_shape
+    expect ask("ann", "push q8").starts_with("You pushed out q8, and every copy gave up its l12.\n")
+
+    // A lizard's room keeps the turns that it woke with.
+    _ = ask("ann", "restore 0")
+    expect ask("ann", "restore 3").starts_with("You restored step 3.\n{reversed}")
+    expect push_each("ann", "q12 q8") == "Step 9: ann pushed out q8, giving up o7."
+    expect push_each("ann", "q10 n6 n5 l6 l5")
+      == "Step 14: ann pushed out l5, giving up o11, and woke the lizard of room 7."
+    _ = ask("ann", "restore 0")
+    listing = ask("ann", "rooms")
+    expect listing.contains(usual)
+    expect listing.contains(
+      "\nRoom 7, Indigo Basilisk: child of room 3, repeated by reversed quarter turns.\n"
+    )
+
+    // These two lizards' variants lack just one limb, whichever are drawn.
+    _ = ask("bob", "restore 0")
+    expect push_each("bob", "o6 m6 k6 m5 k5 n13 m4 k4 k3 n14 j3 j2")
+      == "Step 1040: bob pushed out j2, giving up p8, and woke the lizard of room 8."
+    _ = ask("bob", "restore 0")
+    expect push_each("bob", "j8 j11 j9 l6 m6 q10 q12 q9 n13 q13 r9 n14 r13 m5 n15 l9")
+      == "Step 1057: bob pushed out l9, giving up r9, and woke the lizard of room 9."
+    for room in [8, 9] {
+      caption =
+        ask("bob", "go {room}").cut_text("\nBody: ").1 else panic("the variant is well-formed")
+      expect caption.cut(' ').0.to_int() is some(body) and body >= 12
+      expect caption.ends_with(" Limbs @@: 4 (needs 5).\n")
+    }
+
+    rooms = ask("ann", "rooms")
+    kill_and_rejoin("ann")
+    expect ask("ann", "rooms") == rooms
+    _ = ask("ann", "go 3")
+    _ = ask("ann", "restore 3")
+    expect ask("ann", "history").starts_with("Step 16: ann restored step 3.\n")
+    expect ask("ann", "push q8").starts_with("You pushed out q8, and every copy gave up its o7.\n")
+  })
 }
