@@ -1,7 +1,9 @@
 // The cases that the owner gave, which follow one another on a single server. Each test skips to
 // where its cases begin, by making the earlier steps without looking at what they show.
 import server/scenarios
-import ../reading { first_step, listed_steps, picture_in, resting, square_with, tile_in, unformed }
+import ../reading {
+  first_step, listed_steps, picture_in, resting, showing, square_with, tile_in, unformed,
+}
 import ../sketch { pushes_to_lizard }
 import ./client {
   ask, join, kill_and_rejoin, nearly_form_lizard, push_each, receive, send, with_players,
@@ -185,6 +187,11 @@ test "a mirror turns over a toe or a lizard, which a push then wakes, and it out
 
 // ## Reversed turns and variants
 
+const usual_heading = "Room 3, Cobalt Anole: a founding hall, repeated by quarter turns.\n"
+
+const reversed_heading =
+  "Room 3, Cobalt Anole: a founding hall, repeated by reversed quarter turns.\n"
+
 // Leaves Ann and Bob in room 1, at step 1027. Six rooms are paved, and room 3 is at step 0.
 fn skip_to_reversals() {
   skip_to_mirrors()
@@ -202,37 +209,36 @@ test "reversed turns are named, restored and inherited, and variants are one lim
   set_time_limit(120s)
   with_players("ann bob", () => {
     skip_to_reversals()
-    usual = "Room 3, Cobalt Anole: a founding hall, repeated by quarter turns.\n"
-    reversed = "Room 3, Cobalt Anole: a founding hall, repeated by reversed quarter turns.\n"
     same_shape = "Refused: the floor has that shape already.\n"
 
     // A mirror reverses the turns, and the listings say so.
-    expect ask("ann", "go 3").starts_with(usual)
+    expect ask("ann", "go 3").starts_with(usual_heading)
     _ = ask("ann", "push q8")
-    expect ask("ann", "mirror").starts_with("You mirrored the tile.\n{reversed}")
-    expect ask("ann", "rooms")
-      .contains("\nRoom 2, Jade Skink: a founding hall, repeated by half turns.\n{reversed}")
+    expect ask("ann", "mirror").starts_with("You mirrored the tile.\n{reversed_heading}")
+    expect ask("ann", "rooms").contains(
+      "\nRoom 2, Jade Skink: a founding hall, repeated by half turns.\n{reversed_heading}"
+    )
     expect ask("ann", "tree 3") == "3, Cobalt Anole (reversed quarter turns)  <- you are here\n"
 
     // A restore turns them back, though the squares are the same.
     expect push_each("ann", "o12").starts_with("Step 3: ")
     floor = ask("ann", "look")
-    expect floor.starts_with(reversed) and tile_in(floor) == square_with("", "")
+    expect floor.starts_with(reversed_heading) and tile_in(floor) == square_with("", "")
     for line in ["mirror", "restore 3"] { expect ask("ann", line) == same_shape }
-    expect ask("ann", "restore 0").starts_with("You restored step 0.\n{usual}")
+    expect ask("ann", "restore 0").starts_with("You restored step 0.\n{usual_heading}")
     expect ask("ann", "history").starts_with("Step 4: ann restored step 0.\n")
     expect ask("ann", "restore 0") == same_shape
     expect ask("ann", "push q8").starts_with("You pushed out q8, and every copy gave up its l12.\n")
 
     // A lizard's room keeps the turns that it woke with.
     _ = ask("ann", "restore 0")
-    expect ask("ann", "restore 3").starts_with("You restored step 3.\n{reversed}")
+    expect ask("ann", "restore 3").starts_with("You restored step 3.\n{reversed_heading}")
     expect push_each("ann", "q12 q8") == "Step 9: ann pushed out q8, giving up o7."
     expect push_each("ann", "q10 n6 n5 l6 l5")
       == "Step 14: ann pushed out l5, giving up o11, and woke the lizard of room 7."
     _ = ask("ann", "restore 0")
     listing = ask("ann", "rooms")
-    expect listing.contains(usual)
+    expect listing.contains(usual_heading)
     expect listing.contains(
       "\nRoom 7, Indigo Basilisk: child of room 3, repeated by reversed quarter turns.\n"
     )
@@ -258,5 +264,101 @@ test "reversed turns are named, restored and inherited, and variants are one lim
     _ = ask("ann", "restore 3")
     expect ask("ann", "history").starts_with("Step 16: ann restored step 3.\n")
     expect ask("ann", "push q8").starts_with("You pushed out q8, and every copy gave up its o7.\n")
+  })
+}
+
+// ## Nine rooms
+
+// Leaves Ann in room 3, which is at step 17 with its turns reversed, and Bob in room 1, which is
+// resting at step 1057. Nine rooms are paved.
+fn skip_to_nine_rooms() {
+  skip_to_reversals()
+  _ = ask("ann", "go 3")
+  make_steps("ann", ["push q8", "mirror", "push o12", "restore 0", "push q8"])
+  make_steps("ann", ["restore 0", "restore 3"])
+  _ = push_each("ann", "q12 q8 q10 n6 n5 l6 l5")
+  make_steps("ann", ["restore 0"])
+  for labels in [
+    "o6 m6 k6 m5 k5 n13 m4 k4 k3 n14 j3 j2",
+    "j8 j11 j9 l6 m6 q10 q12 q9 n13 q13 r9 n14 r13 m5 n15 l9",
+  ] {
+    make_steps("bob", ["restore 0"])
+    _ = push_each("bob", labels)
+  }
+
+  kill_and_rejoin("ann")
+  _ = ask("ann", "go 3")
+  make_steps("ann", ["restore 3", "push q8"])
+  bring_bob_back()
+}
+
+test "browsing nine rooms shows their families, and a refusal or a typo makes no step" {
+  set_time_limit(120s)
+  with_players("ann bob", () => {
+    skip_to_nine_rooms()
+    expect ask("ann", "tree 1 8")
+      == "1, Amber Gecko (sliding)\n|- 8, Copper Tegu\n`- 9, Olive Chameleon\n"
+    expect ask("ann", "tree 7") == "Ancestors: 3\n7, Indigo Basilisk\n"
+    expect ask("ann", "rooms 10") == "9 rooms are paved.\n"
+    expect ask("ann", "who") == "Room 1, Amber Gecko: bob\nRoom 3, Cobalt Anole: ann\n"
+
+    refusal = ask("ann", "push r10")
+    (words, some(drawn)) = refusal.cut('\n') else panic("a picture follows the words")
+    expect words
+      == "Refused: trading m8 for r10 would enclose a hole () at m8, and split off !! r10."
+    expect showing(drawn, "()") == ["m8"] and showing(drawn, "!!") == ["r10"]
+    expect ask("ann", "push Q8") == "Refused: q8 is part of the tile already.\n"
+    for line in ["Look", "push q9 q10"] {
+      expect ask("ann", line) == "I didn't follow that. Try: help\n"
+    }
+
+    expect ask("ann", "history").starts_with("Step 17: ann pushed out q8, giving up o7.\n")
+  })
+}
+
+test "mirrors and restores are redrawn only for a player who is watching" {
+  set_time_limit(120s)
+  with_players("ann bob", () => {
+    skip_to_nine_rooms()
+    _ = ask("bob", "go 3")
+    expect ask("bob", "watch off") == "The floor won't be redrawn when others push.\n"
+    expect ask("ann", "mirror").starts_with("You mirrored the tile.\n{usual_heading}")
+    expect ask("ann", "restore 17").starts_with("You restored step 17.\n{reversed_heading}")
+    expect receive("bob") == "* ann mirrored the tile.\n* ann restored step 17.\n"
+
+    _ = ask("bob", "watch on")
+    _ = ask("ann", "restore 14")
+    expect ask("ann", "history").starts_with("Step 20: ann restored step 14.\n")
+    floor = ask("ann", "look")
+    expect receive("bob") == "* ann restored step 14.\n{floor}" and floor.ends_with(resting)
+  })
+}
+
+fn twin_of(room: Int) -> Text {
+  "\nThis very lizard woke once before, and went to room {room}. Vary it.\n"
+}
+
+test "an old lizard is recognized when it's turned or mirrored, and a new mirror image stirs" {
+  set_time_limit(120s)
+  with_players("ann bob", () => {
+    skip_to_nine_rooms()
+
+    // This is room 4's lizard, turned by a quarter.
+    _ = ask("bob", "go 1")
+    make_steps("bob", ["restore 0"])
+    _ = push_each("bob", "o13 o14 o15 m13 m14 m15 q12 r12")
+    expect ask("bob", "push r11").ends_with(twin_of(4))
+    expect ask("bob", "history").starts_with("Step 1067: bob pushed out r11, giving up l11.\n")
+    expect ask("bob", "mirror").ends_with(twin_of(6))
+    expect ask("bob", "rooms").ends_with("\n9 rooms are paved.\n")
+
+    // Step 16 is still kept, because it woke a lizard.
+    expect ask("bob", "restore 16").ends_with(resting)
+    expect ask("bob", "push k11").ends_with(unformed)
+    expect ask("bob", "push q5").ends_with(twin_of(5))
+    expect ask("bob", "mirror")
+      .ends_with("\nThis lizard is stirring. A push that keeps it well-formed may wake it.\n")
+    expect ask("bob", "history").starts_with("Step 1072: bob mirrored the tile.\n")
+    expect ask("bob", "rooms").ends_with("\n9 rooms are paved.\n")
   })
 }
