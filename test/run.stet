@@ -26,10 +26,6 @@ fn ask(client: net.Conn, lines: Str, expected: Str) -> Text {
   heard.utf8_lossy()
 }
 
-fn tour(port: net.Port) -> Text {
-  ask(net.connect("127.0.0.1", port), "guide\ngo 4\ntree\nrooms\nquit", "Goodbye.\n")
-}
-
 // Everyone has the longest name, and hears the longest speech.
 fn play_in_full_hall(port: net.Port) {
   var clients = List<net.Conn>()
@@ -58,6 +54,12 @@ fn play_in_full_hall(port: net.Port) {
   for client in clients {
     _ = ask(client, "", "was woken by {0.zero_pad(20)} in room 1, at step 9.")
   }
+}
+
+fn check_first_lizard(port: net.Port) {
+  seen = ask(net.connect("127.0.0.1", port), "guide\ngo 4\ntree\nrooms\nquit", "Goodbye.\n")
+  if not seen.contains("This floor's lizard has left") { panic("the pushes were lost") }
+  if not seen.contains("`- 4, Russet Iguana") { panic("the lizard's room was lost") }
 }
 
 // Forty players push one toe out and in at once, so a watcher has to hear the two pushes alternate.
@@ -90,6 +92,14 @@ fn make_long_history(port: net.Port) {
   }
 }
 
+// Room 1 keeps its newest 1,000 steps, which begin at 1,010, and step 9, which woke a lizard.
+fn check_long_history(past: Str) {
+  if not past.contains("Step 2009: r24 restored step 9.") { panic("a restore was lost") }
+  if not past.contains("Step 1010: r12 restored step 0.\nStep 9: ") {
+    panic("the wrong steps were kept")
+  }
+}
+
 // Takes room 3, whose quarter turns each mirror reverses, to step 1,042.
 fn mirror_often(port: net.Port) {
   _ = ask(net.connect("127.0.0.1", port), "m\ngo 3\npush q8\nmirror\nquit", "Goodbye.\n")
@@ -99,6 +109,14 @@ fn mirror_often(port: net.Port) {
   }
 }
 
+// Room 3 keeps its newest 1,000 steps, which begin at 43, and step 0.
+fn check_mirrors(past: Str) {
+  if not past.contains("Step 43: m0 mirrored the tile.\nStep 0: ") {
+    panic("the wrong mirrors were kept")
+  }
+}
+
+// Looks at the oldest steps that rooms 1 and 3 keep, and at room 1's newest.
 fn browse(port: net.Port) -> Text {
   lines = "guide\nhistory\nhistory 1011\nshow 1010\nlizard 4\ngo 3\nhistory 43\nshow 44\nquit"
   ask(net.connect("127.0.0.1", port), lines, "Goodbye.\n")
@@ -137,22 +155,13 @@ fn main() {
   _ = exec.stop(first, :kill, 10s)
 
   second = start_server(port)
-  seen = tour(port)
-  if not seen.contains("This floor's lizard has left") { panic("the pushes were lost") }
-  if not seen.contains("`- 4, Russet Iguana") { panic("the lizard's room was lost") }
+  check_first_lizard(port)
   fight_over_toe(port)
   make_long_history(port)
   mirror_often(port)
   past = browse(port)
-  if not past.contains("Step 2009: r24 restored step 9.") { panic("a restore was lost") }
-  if not past.contains("Step 1010: r12 restored step 0.\nStep 9: ") {
-    panic("the wrong steps were kept")
-  }
-
-  if not past.contains("Step 43: m0 mirrored the tile.\nStep 0: ") {
-    panic("the wrong mirrors were kept")
-  }
-
+  check_long_history(past)
+  check_mirrors(past)
   _ = exec.stop(second, :kill, 10s)
 
   third = start_server(port)
