@@ -12,7 +12,7 @@ import server/saved_state_disk
 import ./crowd
 import ./state { database }
 import ./talk
-import ./turns
+import ./announcer
 
 data Options is cli.Cli {
   listen: net.Address,  // where players connect
@@ -37,7 +37,7 @@ fn main() {
   folder: Path = options.data?.path() else "data"
   with saved_state.Store = saved_state_disk.open_in(database, folder) {
     database.change(rules.no_caller(), (state, _) => state.pave_halls())
-    with crowd.Present = crowd.new(), turns.Turns = turns.Line() {
+    with crowd.Present = crowd.new(), announcer.Announcer = announcer.Line() {
       database.upkeep().run(() => serve(options.listen))
     }
   }

@@ -15,7 +15,8 @@ pub table Pattern       | title: Str {
   reversed_quarter_turn | "reversed quarter turns"
 }
 
-// Each of these has a founding hall. A floor only gets reversed quarter turns from a mirror.
+// Each of these has a founding hall. Reversed quarter turns have none: they first come from a
+// mirror, and then also from a restore or from a floor's parent.
 pub const founding_patterns: [Pattern; 3] = [:slide, :half_turn, :quarter_turn]
 
 pub data Block { column: Int, row: Int }

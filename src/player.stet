@@ -11,7 +11,7 @@ import ./picture { Style }
 import ./protocol { Command }
 import ./state { database, MissingStep, RoomNumber, SameShape, State, StepNumber }
 import ./tile { Refusal }
-import ./turns { Turns }
+import ./announcer { Announcer }
 import ./view
 import ./wording
 
@@ -28,7 +28,7 @@ pub unique type Player {
 // Returns none if the name is in use.
 pub fn Player.join(name: Str) -> Player? { Player { badge: try crowd.join(name, entrance) } }
 
-// What others have done since the last call. However many pushes that was, the floor is drawn once.
+// What others have done since the last call. However many steps that was, the floor is drawn once.
 pub fn Player.catch_up(self) -> Text {
   news = @take_news()
   if @badge.take_floor_change() and @is_watching { "{news}{@look()}\n" } else { news }
@@ -108,7 +108,7 @@ fn Player.push(self, label: Str) -> Text {
   square = view.find(database.state().room(room).tile.squares, label) else return out_of_view
 
   seed = u64(Random.below(Int.max_value()))
-  turn = Turns.join()
+  place = Announcer.join()
   (push, id) = save(() => database.change(rules.no_caller(), (state, tx) => {
     // A restore or a mirror may just have moved the tile any distance, and a refusal would draw all
     // that's between.
@@ -123,7 +123,7 @@ fn Player.push(self, label: Str) -> Text {
   }
 
   waking = push.colony.map(colony => "* {wording.woke(room, colony)}")
-  turn.announce(id, Announcement {
+  place.announce(id, Announcement {
     maker: @badge.name,
     to_maker: wording.pushed("You", push),
     to_room: "* {wording.pushed(@badge.name, push)}",
@@ -137,7 +137,7 @@ fn Player.push(self, label: Str) -> Text {
 
 fn Player.restore(self, step: StepNumber) -> Text {
   room = @badge.room()
-  turn = Turns.join()
+  place = Announcer.join()
   id = save(() => database.change(rules.no_caller(), (state, tx) => {
     state.restore(room, @badge.name, step)
     tx.new_id()
@@ -149,7 +149,7 @@ fn Player.restore(self, step: StepNumber) -> Text {
     }
   }
 
-  turn.announce(id, Announcement {
+  place.announce(id, Announcement {
     maker: @badge.name,
     to_maker: "You restored step {step}.",
     to_room: "* {@badge.name} restored step {step}.",
@@ -160,7 +160,7 @@ fn Player.restore(self, step: StepNumber) -> Text {
 
 fn Player.mirror(self) -> Text {
   room = @badge.room()
-  turn = Turns.join()
+  place = Announcer.join()
   id = save(() => database.change(rules.no_caller(), (state, tx) => {
     state.mirror(room, @badge.name)
     tx.new_id()
@@ -171,7 +171,7 @@ fn Player.mirror(self) -> Text {
     }
   }
 
-  turn.announce(id, Announcement {
+  place.announce(id, Announcement {
     maker: @badge.name,
     to_maker: "You mirrored the tile.",
     to_room: "* {@badge.name} mirrored the tile.",

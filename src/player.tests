@@ -5,7 +5,7 @@ import server/saved_state
 import server/saved_state_disk
 import ./grid
 
-with Turns = turns.Line(),
+with Announcer = announcer.Line(),
   crowd.Present = crowd.new(),
   Fs, Disk, FileInfo, FileControl = FakeDisk.new()
 

@@ -24,8 +24,10 @@ pub data Origin {
 
 pub data Room {
   tile: Tile,
-  origin: Origin? = none,    // A founding hall has none.
-  is_resting: Bool = false,  // A lizard has left, and no push has unmade the tile since.
+  origin: Origin? = none,  // A founding hall has none.
+  // A floor rests from when its lizard leaves until a push unmakes the shape. A mirror leaves this
+  // as it is, and a restore brings back its step's.
+  is_resting: Bool = false,
   step_number: StepNumber = 0,
   deed: Deed = :began,
 }

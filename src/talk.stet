@@ -17,8 +17,7 @@ pub const options: listener.Options = listener.Options {
   shutdown_timeout: 4s,
 }
 
-// Faster than anyone types, and enough to paste a whole lizard. Beyond it, commands wait their
-// turn.
+// Faster than anyone types, and enough to paste a whole lizard. Beyond it, commands wait.
 const pace: BucketLimit = BucketLimit { n: 10, per: 1s, burst: 100 }
 
 pub fn handle_connection(edit connection: listener.Connection) {
@@ -42,13 +41,13 @@ pub fn handle_connection(edit connection: listener.Connection) {
       continue
     }
 
-    wait_for_turn(edit connection, edit allowance)
+    keep_pace(edit connection, edit allowance)
     connection.send("{player.run(command)}\n")
     if command is :quit { return }
   }
 }
 
-fn wait_for_turn(edit connection: listener.Connection, edit allowance: Bucket) {
+fn keep_pace(edit connection: listener.Connection, edit allowance: Bucket) {
   while allowance.try_take(pace, Clock.monotonic()) is :wait(delay) {
     connection.flush()
     if tasks.sleep(delay) is not :woke { fail listener.EndReason.draining }

@@ -23,7 +23,7 @@ test "a player who walks away hears the old room's news first, and sees the new 
     new_floor = send("bob", "go 2")
     _ = send("bob", "go 1")
 
-    // Ann's push is saved while Bob's walk, his 101st command, waits its turn.
+    // Ann's push is saved while Bob's walk, his 101st command, waits for the pace to allow it.
     set_disk_fault(:slow(50ms))
     _ = write_bytes("ann", "push q9\n", 1ms)
     heard = send("bob", "{"say hi\n".repeat(100)}go 2")

@@ -8,42 +8,43 @@ import ./crowd { Announcement }
 
 const announced = tasks.Notify.new()
 
-pub shared port Turns = Line { join, mark_saved, take_next, has, leave }
+pub shared port Announcer = Line { join, mark_saved, take_next, has, leave }
 
-// `id` is from `Tx.new_id`, so later saves have larger ones. The turns from `first_later` on began
-// after this save, but any before that may turn out to have come first.
+// `id` is from `Tx.new_id`, so later saves have larger ones. The places from `first_later` on were
+// taken after this save, but any before that may turn out to have come first.
 data Saved { number: Int, id: Text, first_later: Int, announcement: Announcement }
 
-// The steps that have yet to be announced. `saving` has the numbers of their turns.
+// The steps that have yet to be announced. `saving` has the numbers of their places.
 pub type Line { saving: List<Int> = [], saved: List<Saved> = [], next_number: Int = 0 }
 
 pub fn Line.new() -> Line { Line {} }
 
-// A step takes this before it's saved. If it fails, dropping this lets the others go ahead.
-pub unique type Turn { number: Int } cleanup end(number)
+// A step takes a place in the line before it's saved. If it fails, dropping this lets the others go
+// ahead.
+pub unique type Place { number: Int } cleanup end(number)
 
 // Returns once the step has been announced, or at a shutdown.
-pub fn Turn.announce(self, id: Str, announcement: Announcement) {
-  Turns.mark_saved(@number, id, announcement)
+pub fn Place.announce(self, id: Str, announcement: Announcement) {
+  Announcer.mark_saved(@number, id, announcement)
   announce_due()
-  _ = announced.derive(@number).wait_until(forever, () => not Turns.has(@number))
+  _ = announced.derive(@number).wait_until(forever, () => not Announcer.has(@number))
 }
 
 fn end(number: Int) {
-  Turns.leave(number)
+  Announcer.leave(number)
   announce_due()
 }
 
 // This never waits, so a watcher hears all of these steps before the floor is redrawn.
 fn announce_due() {
-  while Turns.take_next() is some(announcement) { crowd.announce(announcement) }
+  while Announcer.take_next() is some(announcement) { crowd.announce(announcement) }
 }
 
-fn Line.join(edit self) -> Turn {
+fn Line.join(edit self) -> Place {
   number = @next_number
   @next_number += 1
   @saving.push(number)
-  Turn { number }
+  Place { number }
 }
 
 fn Line.mark_saved(edit self, number: Int, id: Str, announcement: Announcement) {
