@@ -16,8 +16,6 @@ import ./view
 import ./wording
 
 const entrance = 1
-const out_of_view = "No square in view has that label. Give a letter and a number, as in: push q9"
-const same_shape = "Refused: the floor has that shape already."
 
 pub unique type Player {
   pub readonly badge: Badge,
@@ -104,80 +102,66 @@ fn Player.go(edit self, room: RoomNumber) -> Text {
 type ViewMoved {}
 
 fn Player.push(self, label: Str) -> Text {
-  room = @badge.room()
-  square = view.find(database.state().room(room).tile.squares, label) else return out_of_view
-
+  tile = database.state().room(@badge.room()).tile
+  square = view.find(tile.squares, label) else return wording.out_of_view
   seed = u64(Random.below(Int.max_value()))
-  place = Announcer.join()
-  (push, id) = save(() => database.change(rules.no_caller(), (state, tx) => {
+  @take_step("push", (state, room) => {
     // A restore or a mirror may just have moved the tile any distance, and a refusal would draw all
     // that's between.
     if not view.around(state.room(room).tile.squares).has(square) { fail ViewMoved {} }
-    (state.push(room, @badge.name, square, seed), tx.new_id())
-  })) catch e {
-    return match e {
-      ViewMoved(_) => out_of_view
+    wording.push_news(@badge.name, room, state.push(room, @badge.name, square, seed))
+  }) catch e {
+    match e {
+      ViewMoved(_) => wording.out_of_view
       Refusal(refusal) => wording.refused(square, refusal, @style)
-      Unsaved(unsaved) => unsaved.explain("push")
     }
   }
-
-  waking = push.colony.map(colony => "* {wording.woke(room, colony)}")
-  place.announce(id, Announcement {
-    maker: @badge.name,
-    to_maker: wording.pushed("You", push),
-    to_room: "* {wording.pushed(@badge.name, push)}",
-    to_everyone: waking,
-  })
-
-  // The news now tells of this push, in its place among the others.
-  reply = @take_news() + @look()
-  if waking is some(line) { "{reply}\n{line}" } else { reply }
 }
 
 fn Player.restore(self, step: StepNumber) -> Text {
-  room = @badge.room()
-  place = Announcer.join()
-  id = save(() => database.change(rules.no_caller(), (state, tx) => {
+  @take_step("restore", (state, room) => {
     state.restore(room, @badge.name, step)
-    tx.new_id()
-  })) catch e {
-    return match e {
+    wording.restore_news(@badge.name, step)
+  }) catch e {
+    match e {
       MissingStep(missing) => history.explain(missing)
-      SameShape(_) => same_shape
-      Unsaved(unsaved) => unsaved.explain("restore")
+      SameShape(_) => wording.same_shape
     }
   }
-
-  place.announce(id, Announcement {
-    maker: @badge.name,
-    to_maker: "You restored step {step}.",
-    to_room: "* {@badge.name} restored step {step}.",
-  })
-
-  @take_news() + @look()
 }
 
 fn Player.mirror(self) -> Text {
+  @take_step("mirror", (state, room) => {
+    state.mirror(room, @badge.name)
+    wording.mirror_news(@badge.name)
+  }) catch SameShape(_) {
+    wording.same_shape
+  }
+}
+
+// Saves a step in this player's room, announces it and returns the reply. `make` changes the floor
+// and says what to announce, or fails with a refusal, which is passed on.
+//
+// Every command that makes a step has to come through here. News stays in order only if the step
+// takes its place before the save, and the reply is put together after the announcement.
+fn Player.take_step<E: Copy + Owned>(
+  self,
+  command: Str,
+  make: pure fn(edit State, RoomNumber) -> Announcement fails E allowing marks.Rows,
+) -> Text {
   room = @badge.room()
   place = Announcer.join()
-  id = save(() => database.change(rules.no_caller(), (state, tx) => {
-    state.mirror(room, @badge.name)
-    tx.new_id()
-  })) catch e {
-    return match e {
-      SameShape(_) => same_shape
-      Unsaved(unsaved) => unsaved.explain("mirror")
-    }
+  (announcement, id) = save(
+    () => database.change(rules.no_caller(), (state, tx) => (make(edit state, room), tx.new_id()))
+  ) catch Unsaved(unsaved) {
+    return wording.unsaved(command, unsaved.had_no_effect)
   }
 
-  place.announce(id, Announcement {
-    maker: @badge.name,
-    to_maker: "You mirrored the tile.",
-    to_room: "* {@badge.name} mirrored the tile.",
-  })
+  place.announce(id, announcement)
 
-  @take_news() + @look()
+  // The news now tells of this step, in its place among the others.
+  reply = @take_news() + @look()
+  if announcement.to_everyone is some(line) { "{reply}\n{line}" } else { reply }
 }
 
 type Unsaved { had_no_effect: Bool }
@@ -191,13 +175,5 @@ fn save<T: Copy + Owned, E: Copy>(change: concurrent fn() -> T fails E | error.E
   }) catch tasks.StopReport(report) {
     Log.line("can't save a step: {report}")
     fail Unsaved { had_no_effect: not report.had_side_effect }
-  }
-}
-
-fn Unsaved.explain(self, action: Str) -> Text {
-  if @had_no_effect {
-    "That {action} couldn't be saved, so nothing changed. Try again later."
-  } else {
-    "That {action} may or may not have been saved. Look before you try again."
   }
 }

@@ -1,9 +1,10 @@
-// What players are told about a room, and about a push.
+// What players are told about a room, and about a push, a restore or a mirror.
 import ./anatomy
+import ./crowd { Announcement }
 import ./directory
 import ./grid { Square }
 import ./picture { Style }
-import ./state { Push, Room, RoomNumber, State }
+import ./state { Push, Room, RoomNumber, State, StepNumber }
 import ./tile { Refusal }
 import ./view { label }
 
@@ -27,13 +28,36 @@ fn progress(state: State, shown: Room) -> Text {
   }
 }
 
-pub fn woke(parent: RoomNumber, colony: RoomNumber) -> Text {
-  "A lizard peels itself off floor {parent} and crawls to an empty room! Follow it: go {colony}"
+// ## Steps that were made
+
+pub fn push_news(player: Str, number: RoomNumber, push: Push) -> Announcement {
+  deed = "pushed out {label(push.added)}, and every copy gave up its {label(push.taken)}"
+  Announcement {
+    ..news(player, deed),
+    to_everyone: push.colony.map(colony => woke(number, colony)),
+  }
 }
 
-pub fn pushed(who: Str, push: Push) -> Text {
-  "{who} pushed out {label(push.added)}, and every copy gave up its {label(push.taken)}."
+pub fn restore_news(player: Str, step: StepNumber) -> Announcement {
+  news(player, "restored step {step}")
 }
+
+pub fn mirror_news(player: Str) -> Announcement { news(player, "mirrored the tile") }
+
+fn news(player: Str, deed: Str) -> Announcement {
+  Announcement { maker: player, to_maker: "You {deed}.", to_room: "* {player} {deed}." }
+}
+
+fn woke(parent: RoomNumber, colony: RoomNumber) -> Text {
+  "* A lizard peels itself off floor {parent} and crawls to an empty room! Follow it: go {colony}"
+}
+
+// ## Steps that weren't
+
+pub const out_of_view =
+  "No square in view has that label. Give a letter and a number, as in: push q9"
+
+pub const same_shape = "Refused: the floor has that shape already."
 
 pub fn refused(square: Square, refusal: Refusal, style: Style) -> Text {
   match refusal {
@@ -52,3 +76,11 @@ pub fn refused(square: Square, refusal: Refusal, style: Style) -> Text {
 }
 
 fn labels(squares: [Square]) -> Text { squares.sorted_by(at => (at.y, at.x)).map(label).join(" ") }
+
+pub fn unsaved(command: Str, had_no_effect: Bool) -> Text {
+  if had_no_effect {
+    "That {command} couldn't be saved, so nothing changed. Try again later."
+  } else {
+    "That {command} may or may not have been saved. Look before you try again."
+  }
+}

@@ -78,6 +78,7 @@ test "a tile that has crept past where the labels repeat is pushed by the labels
   before = tile_shown(state.room(1).tile)
   push = state.push(1, "ann", named(state.room(1).tile, typed), 1)
   after = tile_shown(state.room(1).tile)
-  expect pushed("You", push) == "You pushed out {typed}, and every copy gave up its {taken}."
+  expect push_news("ann", 1, push).to_maker
+    == "You pushed out {typed}, and every copy gave up its {taken}."
   expect after.difference(before).keys() == [typed] and before.difference(after).keys() == [taken]
 }
