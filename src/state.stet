@@ -1,5 +1,5 @@
 // The saved rooms, and the rules that every change to them has to follow.
-part steps
+part steps, deeds
 
 import server/saved_state
 import server/store
@@ -22,6 +22,7 @@ pub data Origin {
   step_number: StepNumber? = none,
 }
 
+// A floor as it is now, which is also its newest step (see `Room.newest_step`).
 pub data Room {
   tile: Tile,
   origin: Origin? = none,  // A founding hall has none.
@@ -168,120 +169,4 @@ pub fn State.room(self, number: RoomNumber) -> Room {
 pub fn State.pave_halls(edit self) {
   if @rooms.size() > 0 { return }
   for index, pattern in founding_patterns { @rooms.insert(index + 1, Room { tile: Tile(pattern) }) }
-}
-
-// Whether a lizard can wake in a room, or else why not.
-pub type Readiness = unformed | resting | twin_of(RoomNumber) | no_empty_room | ready
-
-pub fn State.readiness(self, room: Room) -> Readiness {
-  spec is_formed = is_well_formed(room.tile.squares)
-  spec is_alert = is_formed and not room.is_resting
-
-  claim match result {
-    :unformed => not is_formed
-    :resting => is_formed and room.is_resting
-    :twin_of(twin) => is_alert and @came_from(twin, lizard.outline(room.tile.squares))
-    :no_empty_room =>
-      is_alert and not @has_woken(lizard.outline(room.tile.squares)) and @rooms.size() >= 100_000
-    :ready =>
-      is_alert and not @has_woken(lizard.outline(room.tile.squares)) and @rooms.size() < 100_000
-  }
-
-  if not anatomy.of(room.tile.squares).is_lizard() { return :unformed }
-  if room.is_resting { return :resting }
-  if @rooms.find(it => it.outline, lizard.outline(room.tile.squares)) is some((twin, _)) {
-    return :twin_of(twin)
-  }
-
-  if @rooms.size() >= max_rooms { :no_empty_room } else { :ready }
-}
-
-// What a push did. If it woke a lizard, `colony` is the room that the lizard walked to.
-pub data Push { added: Square, taken: Square, colony: RoomNumber? }
-
-// `seed` chooses the variant, if a lizard wakes.
-pub fn State.push(edit self, number: RoomNumber, player: Str, square: Square, seed: u64) -> Push {
-  spec was = (old self).room(number)
-
-  // **Pushing.** A room accepts just the pushes that its tile does, and passes on the same refusal.
-  claim succeeds == (was.tile.pushed(square) succeeds)
-  claim if was.tile.pushed(square) fails refusal { fails refusal }
-  claim if fails { identical(self, old self) }
-  claim if succeeds { @room(number).tile == was.tile.pushed(square) }
-  claim if succeeds {
-    result.added == square
-      and is_only_loss(result.taken, was.tile.squares, @room(number).tile.squares)
-  }
-
-  // **Waking.** A lizard wakes exactly when the shape is well-formed and has never woken, the floor
-  // isn't resting, and a room is empty.
-  claim if succeeds {
-    (result.colony is not none)
-      == (is_well_formed(@room(number).tile.squares)
-        and not was.is_resting
-        and not (old self).has_woken(lizard.outline(@room(number).tile.squares))
-        and (old @rooms).size() < 100_000)
-  }
-
-  // **Colonizing.** It takes the first empty room, and paves it with a variant that's free to wake.
-  claim if succeeds and result.colony is some(colony) {
-    colony == (old @rooms).size() + 1
-      and not (old @rooms).has(colony)
-      and @rooms.has(colony)
-      and @room(colony).origin?.parent == number
-      and @came_from(colony, lizard.outline(@room(number).tile.squares))
-      and @room(colony).tile == lizard.variant(@room(number).tile, seed)
-      and not @room(colony).is_resting
-  }
-
-  // **Resting.** A floor rests from when its lizard leaves until its shape is unmade.
-  claim if succeeds {
-    @room(number).is_resting
-      == (result.colony is not none
-        or (was.is_resting and is_well_formed(@room(number).tile.squares)))
-  }
-
-  // **History.** The push is the floor's next step, under this player's name.
-  claim if succeeds {
-    @room(number).step_number == was.step_number + 1
-      and @room(number).deed is :pushed(name, push)
-      and name == player
-      and push == result
-  }
-
-  // No other room is paved, lost or changed.
-  claim if succeeds {
-    every other: RoomNumber {
-      if other != number and other != result.colony { @rooms.get(other) == (old @rooms).get(other) }
-    }
-  }
-
-  var room = @room(number), colony: RoomNumber? = none
-  taken = room.tile.matching(square)
-  room.tile = room.tile.pushed(square)
-  match @readiness(room) {
-    :unformed => room.is_resting = false
-    :resting | :twin_of(_) | :no_empty_room => {}
-    :ready => {
-      colony = @colonize(number, room.tile, seed)
-      room.is_resting = true
-    }
-  }
-
-  push = Push { added: square, taken, colony }
-  @add_step(number, Step {
-    tile: room.tile,
-    is_resting: room.is_resting,
-    deed: :pushed(player, push),
-  })
-
-  push
-}
-
-fn State.colonize(edit self, parent: RoomNumber, tile: Tile, seed: u64) -> RoomNumber {
-  empty_room = @rooms.size() + 1
-  step_number = @room(parent).step_number + 1
-  origin = Origin { parent, outline: lizard.outline(tile.squares), step_number }
-  @rooms.insert(empty_room, Room { tile: lizard.variant(tile, seed), origin })
-  empty_room
 }

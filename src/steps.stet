@@ -8,6 +8,9 @@ const recent_steps = 1_000  // A floor keeps this many of its newest steps, what
 
 pub type StepNumber = Int where 0 <= it
 
+// What a push did. If it woke a lizard, `colony` is the room that the lizard walked to.
+pub data Push { added: Square, taken: Square, colony: RoomNumber? }
+
 // What was done to make a step.
 pub type Deed =
   | began
@@ -26,7 +29,14 @@ fn Deed.is_kept_for_good(self) -> Bool {
 // A floor as it was just after a deed.
 pub data Step { tile: Tile, is_resting: Bool, deed: Deed }
 
+// A Room has a Step's three fields, and not a Step, because rooms were saved before there were
+// steps. Nesting them would change every saved room, so only these two convert between them.
 pub fn Room.newest_step(self) -> Step { Step { tile: @tile, is_resting: @is_resting, deed: @deed } }
+
+fn Room.after(self, step: Step) -> Room {
+  Step { tile, is_resting, deed } = step
+  Room { ..self, tile, is_resting, deed, step_number: @step_number + 1 }
+}
 
 // ## The rules
 // These repeat the number in NOTES.md, so that a slip in the constant can't change them too.
@@ -112,12 +122,10 @@ fn State.is_mirror_or_restore(self, number: RoomNumber, was: Room, room: Room) -
 
 fn State.add_step(edit self, number: RoomNumber, step: Step) {
   was = @room(number)
-  step_number = was.step_number + 1
-  Step { tile, is_resting, deed } = step
-  @rooms.put(number, Room { ..was, tile, is_resting, deed, step_number })
+  @rooms.put(number, was.after(step))
   @past_steps.put((number, was.step_number), was.newest_step())
 
-  expired = StepNumber.of(step_number - recent_steps) else return
+  expired = StepNumber.of(was.step_number + 1 - recent_steps) else return
   if @past_steps.get((number, expired)) is some(past) and not past.deed.is_kept_for_good() {
     @past_steps.remove((number, expired))
   }
@@ -154,77 +162,4 @@ pub fn State.steps(
   if room.step_number <= from { found.insert(0, (room.step_number, room.deed)) }
   found.truncate(count)
   found
-}
-
-// The floor already has the tile that a restore would give it, or the squares that a mirror would.
-pub data SameShape {}
-
-pub fn State.restore(edit self, number: RoomNumber, player: Str, step_number: StepNumber) {
-  spec was = (old self).room(number)
-  spec wanted = (old self).kept(number, step_number)
-
-  // **Refusals.** Any kept step can be restored, unless the floor has both its squares and its way
-  // of turning already.
-  claim succeeds
-    == (wanted is some(step)
-      and not (are_same_squares(step.tile.squares, was.tile.squares)
-        and step.tile.pattern == was.tile.pattern))
-  claim if fails { identical(self, old self) }
-
-  // **Restoring.** The floor gets that step's tile and its rest, as a new step by this player.
-  claim if succeeds and wanted is some(step) {
-    @room(number).tile == step.tile
-      and @room(number).is_resting == step.is_resting
-      and @room(number).step_number == was.step_number + 1
-      and @room(number).deed is :restored(name, restored)
-      and name == player
-      and restored == step_number
-  }
-
-  // **Faithfulness.** Even if the restore is refused, every push now takes the square that it would
-  // have taken at that step.
-  claim if wanted is some(step) {
-    every square: Square {
-      @room(number).tile.matching(square) == step.tile.matching(square)
-    }
-  }
-
-  // No other room is paved, lost or changed.
-  claim every other: RoomNumber {
-    if other != number { @rooms.get(other) == (old @rooms).get(other) }
-  }
-
-  step = @step(number, step_number)
-  now = @room(number).tile
-  if not step.tile.pattern.is_like(now.pattern) { panic("a floor keeps its pattern") }
-  if step.tile == now { fail SameShape {} }
-  @add_step(number, Step { ..step, deed: :restored(player, step_number) })
-}
-
-pub fn State.mirror(edit self, number: RoomNumber, player: Str) {
-  spec was = (old self).room(number)
-
-  // **Refusals.** Any floor can be mirrored, unless its tile is its own mirror image.
-  claim fails == is_mirror_image(was.tile.squares, was.tile.squares)
-  claim if fails { identical(self, old self) }
-
-  // **Mirroring.** The tile is turned over and the floor rests as it did, as a new step by this
-  // player.
-  claim if succeeds {
-    @room(number).tile == was.tile.mirrored()
-      and @room(number).is_resting == was.is_resting
-      and @room(number).step_number == was.step_number + 1
-      and @room(number).deed is :mirrored(name)
-      and name == player
-  }
-
-  // No lizard wakes, and no other room is lost or changed.
-  claim every other: RoomNumber {
-    if other != number { @rooms.get(other) == (old @rooms).get(other) }
-  }
-
-  room = @room(number)
-  tile = room.tile.mirrored()
-  if tile.has_same_squares(room.tile) { fail SameShape {} }
-  @add_step(number, Step { tile, is_resting: room.is_resting, deed: :mirrored(player) })
 }
