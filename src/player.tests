@@ -3,7 +3,10 @@ import system { FakeDisk }
 import tasks
 import server/saved_state
 import server/saved_state_disk
+import server/store
 import ./grid
+import ./state { Room, Step }
+import ./tile { Tile }
 
 with Announcer = announcer.Line(),
   crowd.Present = crowd.new(),
@@ -44,5 +47,36 @@ test "a change that's stopped is reported as unsaved" {
     expect save(
       () => database.change(rules.no_caller(), (state, _) => state.room(9).step_number)
     ) fails Unsaved { had_no_effect: true }
+  }
+}
+
+// The same tables without the rules, for data that the server would never have saved.
+type LooseState {
+  rooms: store.Table<RoomNumber, Room> = store.Table(),
+  past_steps: store.Table<(RoomNumber, StepNumber), Step, store.OnDisk> = store.Table(),
+}
+
+LooseState is store.Tables
+
+LooseState is saved_state.Stored {
+  fn rules(_before: LooseState, _after: LooseState, edit _tx: saved_state.Tx) {}
+}
+
+const loose_database = saved_state.Database<LooseState>.new()
+
+test "a step of another pattern isn't restored" {
+  sim.allow_panics(2)
+  with saved_state.Store = saved_state_disk.open_in(loose_database, "data") {
+    loose_database.change(rules.no_caller(), (state, _) => {
+      state.rooms.put(1, Room { tile: Tile(:slide), step_number: 1, deed: :mirrored("ann") })
+      state.past_steps.put((1, 0), Step { tile: Tile(:half_turn), is_resting: false, deed: :began })
+    })
+  }
+
+  with saved_state.Store = saved_state_disk.open_in(database, "data") {
+    var ann = Player.join("ann") else panic("the name is free")
+    expect ann.run(:restore(0))
+      == "That restore couldn't be saved, so nothing changed. Try again later."
+    expect database.state().room(1).tile == Tile(:slide)
   }
 }
