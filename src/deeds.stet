@@ -145,9 +145,7 @@ pub fn State.restore(edit self, number: RoomNumber, player: Str, step_number: St
   }
 
   step = @step(number, step_number)
-  now = @room(number).tile
-  if not step.tile.pattern.is_like(now.pattern) { panic("a floor keeps its pattern") }
-  if step.tile == now { fail SameShape {} }
+  if step.tile == @room(number).tile { fail SameShape {} }
   @add_step(number, Step { ..step, deed: :restored(player, step_number) })
 }
 

@@ -65,7 +65,6 @@ LooseState is saved_state.Stored {
 const loose_database = saved_state.Database<LooseState>.new()
 
 test "a step of another pattern isn't restored" {
-  sim.allow_panics(2)
   with saved_state.Store = saved_state_disk.open_in(loose_database, "data") {
     loose_database.change(rules.no_caller(), (state, _) => {
       state.rooms.put(1, Room { tile: Tile(:slide), step_number: 1, deed: :mirrored("ann") })
