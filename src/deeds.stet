@@ -13,16 +13,16 @@ pub fn State.readiness(self, room: Room) -> Readiness {
   claim match result {
     :unformed => not is_formed
     :resting => is_formed and room.is_resting
-    :twin_of(twin) => is_alert and @came_from(twin, lizard.outline(room.tile.squares))
+    :twin_of(twin) => is_alert and @came_from(twin, outlines.of(room.tile.squares))
     :no_empty_room =>
-      is_alert and not @has_woken(lizard.outline(room.tile.squares)) and @rooms.size() >= 100_000
+      is_alert and not @has_woken(outlines.of(room.tile.squares)) and @rooms.size() >= 100_000
     :ready =>
-      is_alert and not @has_woken(lizard.outline(room.tile.squares)) and @rooms.size() < 100_000
+      is_alert and not @has_woken(outlines.of(room.tile.squares)) and @rooms.size() < 100_000
   }
 
   if not anatomy.of(room.tile.squares).is_lizard() { return :unformed }
   if room.is_resting { return :resting }
-  if @rooms.find(it => it.outline, lizard.outline(room.tile.squares)) is some((twin, _)) {
+  if @rooms.find(it => it.outline, outlines.of(room.tile.squares)) is some((twin, _)) {
     return :twin_of(twin)
   }
 
@@ -49,7 +49,7 @@ pub fn State.push(edit self, number: RoomNumber, player: Str, square: Square, se
     (result.colony is not none)
       == (is_well_formed(@room(number).tile.squares)
         and not was.is_resting
-        and not (old self).has_woken(lizard.outline(@room(number).tile.squares))
+        and not (old self).has_woken(outlines.of(@room(number).tile.squares))
         and (old @rooms).size() < 100_000)
   }
 
@@ -59,8 +59,8 @@ pub fn State.push(edit self, number: RoomNumber, player: Str, square: Square, se
       and not (old @rooms).has(colony)
       and @rooms.has(colony)
       and @room(colony).origin?.parent == number
-      and @came_from(colony, lizard.outline(@room(number).tile.squares))
-      and @room(colony).tile == lizard.variant(@room(number).tile, seed)
+      and @came_from(colony, outlines.of(@room(number).tile.squares))
+      and @room(colony).tile == variants.of(@room(number).tile, seed)
       and not @room(colony).is_resting
   }
 
@@ -99,8 +99,8 @@ pub fn State.push(edit self, number: RoomNumber, player: Str, square: Square, se
 fn State.colonize(edit self, parent: RoomNumber, tile: Tile, seed: u64) -> RoomNumber {
   empty_room = @rooms.size() + 1
   step_number = @room(parent).step_number + 1
-  origin = Origin { parent, outline: lizard.outline(tile.squares), step_number }
-  @rooms.insert(empty_room, Room { tile: lizard.variant(tile, seed), origin })
+  origin = Origin { parent, outline: outlines.of(tile.squares), step_number }
+  @rooms.insert(empty_room, Room { tile: variants.of(tile, seed), origin })
   empty_room
 }
 

@@ -6,10 +6,11 @@ import server/saved_state
 import server/store
 import ./anatomy { is_well_formed }
 import ./grid { Square }
-import ./lizard
+import ./outlines
 import ./pattern { founding_patterns }
 import ./shapes { are_same_squares, is_mirror_image }
 import ./tile { is_only_loss, Tile }
+import ./variants
 
 pub const max_rooms = 100_000
 

@@ -24,7 +24,7 @@ test "the push that completes a lizard sends one to an empty room, and leaves th
   expect state.rooms.size() == 4
   expect state.room(hall).tile == after_pushes(pattern, pushes_to_lizard(pattern))
   expect state.room(4).origin?.parent == hall
-  expect state.room(4).tile == lizard.variant(state.room(hall).tile, 1)
+  expect state.room(4).tile == variants.of(state.room(hall).tile, 1)
 }
 
 test "a floor rests until its lizard is unmade, and then only a new shape wakes" {

@@ -3,12 +3,13 @@ import server/rules
 import server/saved_state
 import server/scenarios { power_loss, start }
 import server/store
-import ../lizard
 import ../main
+import ../outlines
 import ../reading { picture_in }
 import ../sketch { after_pushes, pushes_to_lizard }
 import ../state { RoomNumber }
 import ../tile { Tile }
+import ../variants
 import ./client { ask, join }
 
 with scenarios
@@ -29,13 +30,13 @@ const old_database = saved_state.Database<OldState>.new()
 // Room 1 is resting, and its lizard has paved room 4.
 fn save_old_floors() {
   tile = after_pushes(:slide, pushes_to_lizard(:slide))
-  origin = OldOrigin { parent: 1, outline: lizard.outline(tile.squares) }
+  origin = OldOrigin { parent: 1, outline: outlines.of(tile.squares) }
   with saved_state.Store = old_database.open_in("data", saved_state.Options {}) {
     old_database.change(rules.no_caller(), (state, _) => {
       state.rooms.put(1, OldRoom { tile, is_resting: true })
       state.rooms.put(2, OldRoom { tile: Tile(:half_turn) })
       state.rooms.put(3, OldRoom { tile: Tile(:quarter_turn) })
-      state.rooms.put(4, OldRoom { tile: lizard.variant(tile, 1), origin })
+      state.rooms.put(4, OldRoom { tile: variants.of(tile, 1), origin })
     })
   }
 }

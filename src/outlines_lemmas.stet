@@ -1,6 +1,6 @@
 // The lemmas that show that an outline stands for just one lizard. Two poses are drawn alike
 // exactly when one slides onto the other, and an outline is the first of a shape's four drawings.
-part of lizard
+part of outlines
 
 // The frame holds the pose, which reaches all four of its edges.
 spec fn Pose.has_frame(self, frame: Rectangle) -> Bool {

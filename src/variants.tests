@@ -1,68 +1,5 @@
-import ./pattern { Pattern }
-import ./sketch { after_pushes, is_same_shape, is_sound, marked, pushes_to_lizard, wandered }
-
-fn outline_after(labels: Str) -> Text { outline(after_pushes(:slide, labels).squares) }
-
-test "sliding or turning a shape keeps its outline, but a mirror image has its own" {
-  expect outline_after("q7 q8 q9 q10 q11 q12") == outline_after("")
-  expect outline_after(each("o13", "j11", "l6")) == outline_after("q8")
-  expect outline_after(each("", "q9", "q11")) != outline_after("q8")
-}
-
-test "an outline is written as it is in the floors that are already saved" {
-  expect outline(marked("###/#", "#")) == "###/#../"
-  expect outline(marked("#/#/##", "#")) == "###/#../"
-  expect outline_after(pushes_to_lizard(:slide))
-    == "##.#.#../##.#.#../##.#.#../######../#.####.#/..######/..#.#.../..#.#.../..#.#.../"
-}
-
-// These are the published numbers of one-sided polyominoes (OEIS A000988).
-test "shapes of two to seven squares have as many outlines as there are different shapes" {
-  var shapes: List<List<Square>> = [marked("#", "#")]
-  for count in [1, 2, 7, 18, 60, 196] {
-    var larger = Map<Text, List<Square>>()
-    for shape in shapes {
-      for square in shape {
-        for next in square.neighbors().filter(at => not shape.has(at)) {
-          larger[outline(shape + [next])] = shape + [next]
-        }
-      }
-    }
-
-    expect larger.size == count
-    shapes = larger.values()
-  }
-}
-
-test "tiles of any pattern share an outline just when one can be laid on the other" {
-  var shapes = List<List<Square>>()
-  for pattern in Pattern.all {
-    for square in Tile(pattern).border() {
-      shapes.push((Tile(pattern).pushed(square) catch _ { continue }).squares)
-    }
-  }
-
-  outlines = shapes.map(shape => outline(shape))
-  for i, shape in shapes {
-    for j in 0..i {
-      expect (outlines[i] == outlines[j]) == is_same_shape(shape, shapes[j])
-    }
-  }
-}
-
-test "any tile keeps its outline when it's moved, but in a mirror only a symmetric one does" (
-  pattern: Pattern,
-  seed: u16,
-  pushes: u8,
-  across: i32,
-  down: i32,
-) {
-  shape = wandered(pattern, seed, pushes).squares
-  moved = shape.reversed().map(at => Square { x: across - at.y, y: at.x + down })
-  mirrored = shape.map(at => Square { ..at, x: -at.x })
-  expect outline(moved) == outline(shape)
-  expect (outline(mirrored) == outline(shape)) == is_same_shape(mirrored, shape)
-}
+import ./outlines
+import ./sketch { after_pushes, is_sound, pushes_to_lizard, wandered }
 
 test "a variant differs from its parent by three squares, and lacks one limb" (
   seed: u64,
@@ -71,7 +8,7 @@ test "a variant differs from its parent by three squares, and lacks one limb" (
   parent = after_pushes(pattern, pushes_to_lizard(pattern))
   expect anatomy.of(parent.squares).is_lizard()
 
-  child = variant(parent, seed)
+  child = of(parent, seed)
   expect child.squares.count(square => not parent.squares.has(square)) == 3
   found = anatomy.of(child.squares)
   expect found.body.size >= 12 and found.limbs.size == 4
@@ -79,7 +16,7 @@ test "a variant differs from its parent by three squares, and lacks one limb" (
 
 test "one parent can have many different variants" {
   parent = after_pushes(:slide, pushes_to_lizard(:slide))
-  expect Set.of(List.filled_by(20, seed => outline(variant(parent, u64(seed)).squares))).size >= 15
+  expect Set.of(List.filled_by(20, seed => outlines.of(of(parent, u64(seed)).squares))).size >= 15
 }
 
 // ## Later generations
@@ -116,9 +53,9 @@ test "a variant is one limb short even where the most promising pushes lead away
       "j8 j11 j9 l6 m6 q10 q12 q9 n13 q13 r9 n14 r13 m5 n15 l9",
     ),
   )
-  variants = List.filled_by(100, seed => variant(parent, u64(seed)))
+  variants = List.filled_by(100, seed => of(parent, u64(seed)))
   expect variants.count(child => not lacks_one_limb(child)) == 0
-  expect Set.of(variants.map(child => outline(child.squares))).size >= 15
+  expect Set.of(variants.map(child => outlines.of(child.squares))).size >= 15
 }
 
 // A long hunt found no lizards that fewer series of pushes leave one limb short.
@@ -132,7 +69,7 @@ test "a variant is one limb short even where few pushes could make it so" {
   grown = after_pushes(pattern, labels)
   for parent in [grown, grown.mirrored()] {
     expect anatomy.of(parent.squares).is_lizard()
-    for seed in 0..10 { expect lacks_one_limb(variant(parent, u64(seed))) }
+    for seed in 0..10 { expect lacks_one_limb(of(parent, u64(seed))) }
   }
 }
 
@@ -146,7 +83,7 @@ test "for ten generations, each variant moves one to three squares, and lacks on
   var child = Tile(each(Pattern.all)), rng = random.new(each(1, 2))
   for _ in 0..10 {
     parent = finished(child, edit rng)
-    child = variant(parent, u64(rng.below(1_000_000)))
+    child = of(parent, u64(rng.below(1_000_000)))
     expect is_sound(Set.of(child.squares))
     expect 1 <= child.squares.count(square => not parent.squares.has(square)) <= 3
     expect not anatomy.of(child.squares).is_lizard()
@@ -160,7 +97,7 @@ test "a variant of any tile is sound, and differs by one to three squares" (
   pushes: u8,
 ) {
   parent = wandered(pattern, seed, pushes)
-  child = variant(parent, seed)
+  child = of(parent, seed)
   expect is_sound(Set.of(child.squares))
   expect 1 <= child.squares.count(square => not parent.squares.has(square)) <= 3
 }
