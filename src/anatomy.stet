@@ -89,7 +89,7 @@ pub fn of(shape: [Square]) -> Anatomy {
   claim is_largest_piece(result.body, thick_part(shape))
   claim are_limbs(result.limbs, shape) and has_every_limb(result.limbs, shape)
   claim result.is_lizard() == is_well_formed(shape)
-  claim result.lacks_one_limb() == is_one_limb_short(shape)
+  claim result.is_one_limb_short() == is_one_limb_short(shape)
 
   thick = shape.filter(square => is_thick(shape, square))
   narrow = shape.filter(square => not thick.has(square))
@@ -103,7 +103,7 @@ pub fn of(shape: [Square]) -> Anatomy {
 
 pub fn Anatomy.is_lizard(self) -> Bool { @body.size >= min_body_size and @limbs.size >= min_limbs }
 
-pub fn Anatomy.lacks_one_limb(self) -> Bool {
+pub fn Anatomy.is_one_limb_short(self) -> Bool {
   @body.size >= min_body_size and @limbs.size == min_limbs - 1
 }
 

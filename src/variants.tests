@@ -1,7 +1,7 @@
 import ./outlines
 import ./sketch { after_pushes, is_sound, pushes_to_lizard, wandered }
 
-test "a variant differs from its parent by three squares, and lacks one limb" (
+test "a variant differs from its parent by three squares, and is one limb short" (
   seed: u64,
   pattern: Pattern,
 ) {
@@ -39,8 +39,9 @@ fn finished(start: Tile, edit rng: random.Rng) -> Tile {
   tile
 }
 
-fn lacks_one_limb(tile: Tile) -> Bool {
-  found = anatomy.of(tile.squares)
+// This repeats the numbers, so that it doesn't share a slip with the code.
+fn Tile.is_one_limb_short(self) -> Bool {
+  found = anatomy.of(@squares)
   found.body.size >= 12 and found.limbs.size == 4
 }
 
@@ -54,7 +55,7 @@ test "a variant is one limb short even where the most promising pushes lead away
     ),
   )
   variants = List.filled_by(100, seed => of(parent, u64(seed)))
-  expect variants.count(child => not lacks_one_limb(child)) == 0
+  expect variants.count(child => not child.is_one_limb_short()) == 0
   expect Set.of(variants.map(child => outlines.of(child.squares))).size >= 15
 }
 
@@ -69,7 +70,7 @@ test "a variant is one limb short even where few pushes could make it so" {
   grown = after_pushes(pattern, labels)
   for parent in [grown, grown.mirrored()] {
     expect anatomy.of(parent.squares).is_lizard()
-    for seed in 0..10 { expect lacks_one_limb(of(parent, u64(seed))) }
+    for seed in 0..10 { expect of(parent, u64(seed)).is_one_limb_short() }
   }
 }
 
@@ -78,7 +79,7 @@ test "the search gives up on a tile that three pushes can't leave one limb short
   expect search(Tile(:slide), 3, edit rng) is none
 }
 
-test "for ten generations, each variant moves one to three squares, and lacks one limb" {
+test "for ten generations, each variant moves one to three squares, and is one limb short" {
   set_time_limit(120s)
   var child = Tile(each(Pattern.all)), rng = random.new(each(1, 2))
   for _ in 0..10 {
@@ -87,7 +88,7 @@ test "for ten generations, each variant moves one to three squares, and lacks on
     expect is_sound(Set.of(child.squares))
     expect 1 <= child.squares.count(square => not parent.squares.has(square)) <= 3
     expect not anatomy.of(child.squares).is_lizard()
-    expect lacks_one_limb(child)
+    expect child.is_one_limb_short()
   }
 }
 
