@@ -106,21 +106,15 @@ pub fn Tile.pushed(self, square: Square) -> Tile fails Refusal {
     result.squares == swapped and result.pattern == @pattern and result.is_whole()
   }
 
-  claim if fails Refusal.would_break(damage) {
-    damage.shape == swapped
-      and damage.cut_off.is_empty() == is_one_piece(swapped)
-      and damage.enclosed.is_empty() == has_no_holes(swapped)
-      and is_isolated(damage.cut_off, swapped)
-      and is_walled_in(damage.enclosed, swapped)
-  }
-
   claim (fails Refusal.already_in_tile) == @squares.has(square)
 
   // **The squares at fault.** A refusal names the square that the push would have taken. It marks
-  // all but the largest piece, and every hole.
+  // all but the largest piece, and just the squares of the holes.
   claim if fails Refusal.would_break(damage) {
-    is_only_loss(damage.taken, @squares, damage.shape)
+    damage.shape == swapped
+      and is_only_loss(damage.taken, @squares, swapped)
       and is_cut_off(damage.cut_off, swapped)
+      and is_walled_in(damage.enclosed, swapped)
       and has_every_hole(damage.enclosed, swapped)
   }
 
